@@ -18,13 +18,17 @@ pub data Word {
   // How far the word reaches above and below its baseline. A dash has a negative descent.
   ascent: Offset,
   descent: Offset,
+  // How large the word should be beside the others: 3 asks for three times the size of a 1.
+  weight: Positive = 1.0,
 } where ascent + descent >= 1e-9
 
-pub data Frame { width: Positive, height: Distance }
+pub data Frame { width: Positive, height: Positive }
 
 pub data Options {
   // The room between one line's bottom and the next one's top. It isn't scaled.
   gap: Distance = 0.0,
+  // How much reaching the frame's height counts against giving each word its size.
+  height_weight: Distance = 2.0,
 }
 
 // Holds words[start..end]. Draw them from x = 0, at `scale` times the size they were measured at.

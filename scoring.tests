@@ -1,0 +1,30 @@
+import ./strips
+
+fn square(weight: F64) -> Word {
+  Word { width: 1.0, space: 0.0, ascent: 1.0, descent: 0.0, weight }
+}
+
+test "lines cost nothing if they fill the frame with sizes in proportion to the weights" {
+  words = [square(2.0), square(1.0), square(1.0)]
+  for gap in [0.0, 3.0] {
+    frame = Frame { width: 10.0, height: 15.0 + gap }
+    targets = Targets.new(words, frame, Options { gap })
+    expect targets.line_cost(strips.fit(words, 0, 1, frame)) < 1e-20
+    expect targets.line_cost(strips.fit(words, 1, 3, frame)) < 1e-20
+  }
+}
+
+test "the same error costs more in a more important word" {
+  words = [square(3.0), square(1.0)]
+  frame = Frame { width: 10.0, height: 1.0 }
+  targets = Targets.new(words, frame, Options {})
+  half_size = Strip { ..strips.fit(words, 0, 1, frame), scale: 1.5 }
+  double_size = Strip { ..strips.fit(words, 1, 2, frame), scale: 2.0 }
+  expect targets.line_cost(half_size).is_near(3.0 * targets.line_cost(double_size), 1e-12)
+}
+
+test "unused height costs its share of the frame, times the height's weight" {
+  frame = Frame { width: 10.0, height: 100.0 }
+  expect unused_height_cost(100.0, frame, Options {}) == 0.0
+  expect unused_height_cost(75.0, frame, Options { height_weight: 8.0 }) == 2.0
+}
