@@ -5,10 +5,14 @@
 
 pub module
 
+import ./search
+
 // These ranges keep out NaN and infinity, and numbers that would overflow when they're multiplied.
 pub type Positive = F64 where 1e-9 <= it <= 1e9
 pub type Distance = F64 where 0.0 <= it <= 1e9
 pub type Offset = F64 where -1e9 <= it <= 1e9
+
+pub type Count = Int where it >= 1
 
 // A word as it measures at scale 1. Measure all the words at the same font size.
 pub data Word {
@@ -25,6 +29,8 @@ pub data Word {
 pub data Frame { width: Positive, height: Positive }
 
 pub data Options {
+  // The most arrangements to return.
+  count: Count = 5,
   // The room between one line's bottom and the next one's top. It isn't scaled.
   gap: Distance = 0.0,
   // How much reaching the frame's height counts against giving each word its size.
@@ -41,6 +47,36 @@ pub data Line {
   baseline: F64,
   bottom: F64,
 }
+
+// One way to set the text. Its height is the last line's bottom, and a lower score is better.
+pub data Arrangement { lines: List<Line>, height: F64, score: F64 }
+
+// `too_tall` holds the least height of a frame of this width that the text would fit in.
+pub type Problem = too_tall(F64)
+
+Problem is Shown {
+  fn text(self) -> Text {
+    match self {
+      :too_tall(needed) => "the text needs a frame that's at least {needed} high"
+    }
+  }
+}
+
+// Returns ways to set the words as a solid block in the frame, best first. There's at least one.
+pub fn arrange(words: [Word], frame: Frame, options: Options = Options {}) -> List<Arrangement>
+    fails Problem {
+  var found = search.arrangements(words, frame, options)
+  shortest = found.min_by(each => each.height)?.height else panic("any text can be one line")
+  if shortest > frame.height { fail Problem.too_tall(shortest) }
+
+  found.retain(each => each.height <= frame.height)
+  found.sort_by(each => each.score)
+  found.truncate(options.count)
+  found
+}
+
+// Returns the position of the word after each line, so the last is the number of words.
+pub fn Arrangement.breaks(self) -> List<Size> { @lines.map(line => line.end) }
 
 // Returns the x at which each of the line's words starts. Pass all the words that were arranged.
 pub fn Line.word_lefts(self, words: [Word]) -> List<F64> {

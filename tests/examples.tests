@@ -1,0 +1,55 @@
+import headline { Frame, Line, Options }
+import ./helpers { broken, measured }
+
+fn best(text: Str, frame: Frame, options: Options = Options {}) -> Text {
+  broken(text, headline.arrange(measured(text), frame, options)[0])
+}
+
+test "each line has its scale and its baseline" {
+  frame = Frame { width: 60.0, height: 44.0 }
+  block = headline.arrange(measured("GO** ON UP"), frame, Options { gap: 2.0 })[0]
+  expect block.height == 44.0
+  expect block.lines == [
+    Line { start: 0, end: 1, scale: 30.0, width: 60.0, top: 0.0, baseline: 30.0, bottom: 30.0 },
+    Line { start: 1, end: 3, scale: 12.0, width: 60.0, top: 32.0, baseline: 44.0, bottom: 44.0 },
+  ]
+}
+
+test "the important word is the one that's made large" {
+  frame = Frame { width: 90.0, height: 35.0 }
+  expect best("MAKE** MORE ROOM", frame) == "MAKE** / MORE ROOM"
+  expect best("MAKE MORE ROOM**", frame) == "MAKE MORE / ROOM**"
+}
+
+test "a taller frame gets more lines" {
+  text = "WORK HARD PLAY NICE"
+  expect best(text, Frame { width: 90.0, height: 5.0 }) == text
+  expect best(text, Frame { width: 90.0, height: 21.0 }) == "WORK HARD / PLAY NICE"
+  expect best(text, Frame { width: 90.0, height: 90.0 }) == "WORK / HARD / PLAY / NICE"
+}
+
+test "a greater height weight gives up emphasis for a fuller frame" {
+  text = "WORK* HARD* PLAY NICE"
+  frame = Frame { width: 90.0, height: 90.0 }
+  expect best(text, frame, Options { height_weight: 0.0 }) == "WORK* / HARD* / PLAY NICE"
+  expect best(text, frame, Options { height_weight: 100.0 }) == "WORK* / HARD* / PLAY / NICE"
+}
+
+test "there are as many arrangements as were asked for, unless there aren't that many" {
+  frame = Frame { width: 10.0, height: 100.0 }
+  expect headline.arrange(measured("A B C"), frame, Options { count: 2 }).size == 2
+  all = headline.arrange(measured("A B C"), frame, Options { count: Int.max_value() })
+  expect all.map(each => each.breaks()).sorted() == [[1, 2, 3], [1, 3], [2, 3], [3]]
+}
+
+test "a frame that's too low is refused, with the height that would do" {
+  words = measured("NO ROOM")
+  expect headline.arrange(words, Frame { width: 70.0, height: 9.9 }) fails :too_tall(needed)
+    and needed == 10.0
+  expect headline.arrange(words, Frame { width: 70.0, height: 10.0 }).size == 1
+}
+
+test "a text with no words has one arrangement, with no lines" {
+  [only] = headline.arrange([], Frame { width: 1.0, height: 1.0 }) else panic("not just one")
+  expect only.lines.is_empty() and only.height == 0.0 and only.score.is_finite()
+}
