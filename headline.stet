@@ -5,6 +5,7 @@
 
 pub module
 
+import ./request { Request }
 import ./search
 
 // These ranges keep out NaN and infinity, and numbers that would overflow when they're multiplied.
@@ -25,6 +26,9 @@ pub data Word {
   // How large the word should be beside the others: 3 asks for three times the size of a 1.
   weight: Positive = 1.0,
 } where ascent + descent >= 1e-9
+
+// Keeps words[start..end] on one line. Phrases that share a word all end up on the same line.
+pub data Phrase { start: Size, end: Size } where start <= end
 
 pub data Frame { width: Positive, height: Positive }
 
@@ -51,21 +55,31 @@ pub data Line {
 // One way to set the text. Its height is the last line's bottom, and a lower score is better.
 pub data Arrangement { lines: List<Line>, height: F64, score: F64 }
 
-// `too_tall` holds the least height of a frame of this width that the text would fit in.
-pub type Problem = too_tall(F64)
+pub type Problem =
+  | too_tall(F64)            // It holds the least height of a frame that the text would fit in.
+  | phrase_past_end(Phrase)  // The phrase goes on past the text's last word.
 
 Problem is Shown {
   fn text(self) -> Text {
     match self {
       :too_tall(needed) => "the text needs a frame that's at least {needed} high"
+      :phrase_past_end(phrase) => "the phrase {phrase.start}..{phrase.end} runs past the last word"
     }
   }
 }
 
 // Returns ways to set the words as a solid block in the frame, best first. There's at least one.
-pub fn arrange(words: [Word], frame: Frame, options: Options = Options {}) -> List<Arrangement>
-    fails Problem {
-  var found = search.arrangements(words, frame, options)
+pub fn arrange(
+  words: [Word],
+  frame: Frame,
+  options: Options = Options {},
+  phrases: [Phrase] = [],
+) -> List<Arrangement> fails Problem {
+  if phrases.first_where(phrase => phrase.end > words.size) is some(phrase) {
+    fail :phrase_past_end(phrase)
+  }
+
+  var found = search.arrangements(Request { words, phrases, frame, options })
   shortest = found.min_by(each => each.height)?.height else panic("any text can be one line")
   if shortest > frame.height { fail Problem.too_tall(shortest) }
 

@@ -1,4 +1,4 @@
-import headline { Frame, Line, Options }
+import headline { Frame, Line, Options, Phrase }
 import ./helpers { broken, measured }
 
 fn best(text: Str, frame: Frame, options: Options = Options {}) -> Text {
@@ -52,4 +52,31 @@ test "a frame that's too low is refused, with the height that would do" {
 test "a text with no words has one arrangement, with no lines" {
   [only] = headline.arrange([], Frame { width: 1.0, height: 1.0 }) else panic("not just one")
   expect only.lines.is_empty() and only.height == 0.0 and only.score.is_finite()
+}
+
+// Returns every arrangement of "A B C D" that keeps the phrases together.
+fn all_with(phrases: [Phrase]) -> List<Text> {
+  frame = Frame { width: 1.0, height: 100.0 }
+  found = headline.arrange(measured("A B C D"), frame, Options { count: 100 }, phrases)
+  found.map(each => broken("A B C D", each)).sorted()
+}
+
+test "a phrase stays on one line, which it may share" {
+  expect all_with([Phrase { start: 1, end: 3 }])
+    == ["A / B C / D", "A / B C D", "A B C / D", "A B C D"]
+}
+
+test "phrases that overlap are joined, and phrases that only touch aren't" {
+  expect all_with([Phrase { start: 1, end: 3 }, Phrase { start: 0, end: 2 }])
+    == ["A B C / D", "A B C D"]
+  expect all_with([Phrase { start: 2, end: 4 }, Phrase { start: 0, end: 2 }])
+    == ["A B / C D", "A B C D"]
+}
+
+test "a phrase of one word or none changes nothing" {
+  expect all_with([Phrase { start: 1, end: 2 }, Phrase { start: 4, end: 4 }]) == all_with([])
+}
+
+test "a phrase that runs past the last word is refused" {
+  expect all_with([Phrase { start: 3, end: 5 }]) fails :phrase_past_end(Phrase { start: 3, end: 5 })
 }
