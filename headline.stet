@@ -39,7 +39,11 @@ pub data Options {
   gap: Distance = 0.0,
   // How much reaching the frame's height counts against giving each word its size.
   height_weight: Distance = 2.0,
-}
+  // A line that would have to be smaller than this to fit the width is never used.
+  min_scale: Distance = 0.0,
+  // A line stops growing at this scale, and is then marked as limited.
+  max_scale: Positive? = none,
+} where max_scale is none or (max_scale is some(limit) and min_scale <= limit)
 
 // Holds words[start..end]. Draw them from x = 0, at `scale` times the size they were measured at.
 pub data Line {
@@ -50,19 +54,23 @@ pub data Line {
   top: F64,
   baseline: F64,
   bottom: F64,
+  // The line is at max_scale, which leaves it short of the frame's width.
+  is_limited: Bool,
 }
 
 // One way to set the text. Its height is the last line's bottom, and a lower score is better.
 pub data Arrangement { lines: List<Line>, height: F64, score: F64 }
 
 pub type Problem =
-  | too_tall(F64)            // It holds the least height of a frame that the text would fit in.
+  | too_tall(F64)  // It holds the least height of a frame that the text would fit in.
+  | too_wide(Phrase)  // These words can't be parted, and are wider than the frame at min_scale.
   | phrase_past_end(Phrase)  // The phrase goes on past the text's last word.
 
 Problem is Shown {
   fn text(self) -> Text {
     match self {
       :too_tall(needed) => "the text needs a frame that's at least {needed} high"
+      :too_wide(run) => "words {run.start}..{run.end} are wider than the frame at min_scale"
       :phrase_past_end(phrase) => "the phrase {phrase.start}..{phrase.end} runs past the last word"
     }
   }
@@ -79,8 +87,11 @@ pub fn arrange(
     fail :phrase_past_end(phrase)
   }
 
-  var found = search.arrangements(Request { words, phrases, frame, options })
-  shortest = found.min_by(each => each.height)?.height else panic("any text can be one line")
+  request = Request { words, phrases, frame, options }
+  if request.first_too_wide() is some(run) { fail :too_wide(run) }
+
+  var found = search.arrangements(request)
+  shortest = found.min_by(each => each.height)?.height else panic("no run is too wide")
   if shortest > frame.height { fail Problem.too_tall(shortest) }
 
   found.retain(each => each.height <= frame.height)

@@ -38,12 +38,15 @@ fn base_scale(words: [Word], frame: Frame, options: Options) -> F64 {
 }
 
 // The cost grows with the square of each word's error, and important words count for more.
-pub fn Targets.line_cost(self, strip: Strip) -> F64 {
+// A limited line also costs the share of the width that it leaves empty.
+pub fn Targets.line_cost(self, strip: Strip, frame: Frame) -> F64 {
   log_scale = strip.scale.ln()
-  @by_word[strip.start..strip.end].sum(target => {
+  emphasis = @by_word[strip.start..strip.end].sum(target => {
     error = log_scale - target.log_scale
     target.share * error * error
   })
+
+  if strip.is_limited { emphasis + (1.0 - strip.width / frame.width) } else { emphasis }
 }
 
 pub fn unused_height_cost(height: F64, frame: Frame, options: Options) -> F64 {

@@ -9,8 +9,8 @@ test "lines cost nothing if they fill the frame with sizes in proportion to the 
   for gap in [0.0, 3.0] {
     frame = Frame { width: 10.0, height: 15.0 + gap }
     targets = Targets.new(words, frame, Options { gap })
-    expect targets.line_cost(strips.fit(words, 0, 1, frame)) < 1e-20
-    expect targets.line_cost(strips.fit(words, 1, 3, frame)) < 1e-20
+    expect targets.line_cost(strips.fit(words, 0, 1, frame, Options {}), frame) < 1e-20
+    expect targets.line_cost(strips.fit(words, 1, 3, frame, Options {}), frame) < 1e-20
   }
 }
 
@@ -18,13 +18,21 @@ test "the same error costs more in a more important word" {
   words = [square(3.0), square(1.0)]
   frame = Frame { width: 10.0, height: 1.0 }
   targets = Targets.new(words, frame, Options {})
-  half_size = Strip { ..strips.fit(words, 0, 1, frame), scale: 1.5 }
-  double_size = Strip { ..strips.fit(words, 1, 2, frame), scale: 2.0 }
-  expect targets.line_cost(half_size).is_near(3.0 * targets.line_cost(double_size), 1e-12)
+  half_size = Strip { ..strips.fit(words, 0, 1, frame, Options {}), scale: 1.5 }
+  double_size = Strip { ..strips.fit(words, 1, 2, frame, Options {}), scale: 2.0 }
+  expect targets.line_cost(half_size, frame)
+    .is_near(3.0 * targets.line_cost(double_size, frame), 1e-12)
 }
 
 test "unused height costs its share of the frame, times the height's weight" {
   frame = Frame { width: 10.0, height: 100.0 }
   expect unused_height_cost(100.0, frame, Options {}) == 0.0
   expect unused_height_cost(75.0, frame, Options { height_weight: 8.0 }) == 2.0
+}
+
+test "a limited line costs the share of the width that it leaves empty" {
+  frame = Frame { width: 8.0, height: 0.5 }
+  options = Options { max_scale: 2.0 }
+  strip = strips.fit([square(1.0)], 0, 1, frame, options)
+  expect Targets.new([square(1.0)], frame, options).line_cost(strip, frame) == 0.75
 }

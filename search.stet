@@ -4,7 +4,6 @@ import ./drafts { Draft }
 import ./headline { Arrangement }
 import ./request { Request }
 import ./scoring { Targets }
-import ./strips
 
 // Returns arrangements of all the words, in no order. Some may be taller than the frame.
 pub fn arrangements(request: Request) -> List<Arrangement> {
@@ -30,8 +29,8 @@ fn next_drafts(request: Request, targets: Targets, drafts_by_end: [List<Draft>])
   end = drafts_by_end.size
   var longer = List<Draft>()
   for start, drafts in drafts_by_end {
-    strip = strips.fit(request.words, start, end, request.frame)
-    cost = targets.line_cost(strip)
+    strip = request.strip(start, end) else continue
+    cost = targets.line_cost(strip, request.frame)
     for draft in drafts { longer.push(draft.followed_by(strip, cost, request.options)) }
   }
 

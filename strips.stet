@@ -3,10 +3,18 @@
 import ./headline { Frame, Line, Options, Word }
 
 // A line that has its size, but has no place in a block yet. Its lengths are already scaled.
-pub data Strip { start: Size, end: Size, scale: F64, width: F64, ascent: F64, height: F64 }
+pub data Strip {
+  start: Size,
+  end: Size,
+  scale: F64,
+  width: F64,
+  ascent: F64,
+  height: F64,
+  is_limited: Bool,
+}
 
-// Scales words[start..end] to the frame's width.
-pub fn fit(words: [Word], start: Size, end: Size, frame: Frame) -> Strip {
+// Scales words[start..end] to the frame's width, or as near to it as max_scale allows.
+pub fn fit(words: [Word], start: Size, end: Size, frame: Frame, options: Options) -> Strip {
   require start < end <= words.size
 
   first = words[start]
@@ -17,7 +25,8 @@ pub fn fit(words: [Word], start: Size, end: Size, frame: Frame) -> Strip {
     descent = max(descent, words[at].descent)
   }
 
-  scale = frame.width / width
+  full_scale = frame.width / width
+  scale = if options.max_scale is some(limit) { min(full_scale, limit) } else { full_scale }
   Strip {
     start,
     end,
@@ -25,6 +34,7 @@ pub fn fit(words: [Word], start: Size, end: Size, frame: Frame) -> Strip {
     width: width * scale,
     ascent: ascent * scale,
     height: (ascent + descent) * scale,
+    is_limited: scale < full_scale,
   }
 }
 
@@ -39,5 +49,6 @@ pub fn Strip.place(self, above: F64, options: Options) -> Line {
     top,
     baseline: top + @ascent,
     bottom: top + @height,
+    is_limited: @is_limited,
   }
 }

@@ -10,8 +10,26 @@ test "each line has its scale and its baseline" {
   block = headline.arrange(measured("GO** ON UP"), frame, Options { gap: 2.0 })[0]
   expect block.height == 44.0
   expect block.lines == [
-    Line { start: 0, end: 1, scale: 30.0, width: 60.0, top: 0.0, baseline: 30.0, bottom: 30.0 },
-    Line { start: 1, end: 3, scale: 12.0, width: 60.0, top: 32.0, baseline: 44.0, bottom: 44.0 },
+    Line {
+      start: 0,
+      end: 1,
+      scale: 30.0,
+      width: 60.0,
+      top: 0.0,
+      baseline: 30.0,
+      bottom: 30.0,
+      is_limited: false,
+    },
+    Line {
+      start: 1,
+      end: 3,
+      scale: 12.0,
+      width: 60.0,
+      top: 32.0,
+      baseline: 44.0,
+      bottom: 44.0,
+      is_limited: false,
+    },
   ]
 }
 
@@ -79,4 +97,33 @@ test "a phrase of one word or none changes nothing" {
 
 test "a phrase that runs past the last word is refused" {
   expect all_with([Phrase { start: 3, end: 5 }]) fails :phrase_past_end(Phrase { start: 3, end: 5 })
+}
+
+test "a line that reaches max_scale stops there, and is marked" {
+  frame = Frame { width: 100.0, height: 30.0 }
+  block = headline.arrange(measured("I**** UNDERSTAND"), frame, Options { max_scale: 20.0 })
+      .first_where(each => each.lines.size == 2)
+    else panic("two lines fit")
+  expect block.lines.map(line => (line.scale, line.width, line.is_limited))
+    == [(20.0, 20.0, true), (10.0, 100.0, false)]
+}
+
+test "no line is smaller than min_scale, even if that makes the text too tall" {
+  frame = Frame { width: 70.0, height: 20.0 }
+  expect best("NO ROOM", frame, Options { min_scale: 10.0 }) == "NO ROOM"
+  expect best("NO ROOM", frame, Options { min_scale: 10.5 }) fails :too_tall(needed)
+    and needed == 52.5
+}
+
+test "a word or a phrase that's too wide at min_scale is named" {
+  words = measured("A LONG WAIT")
+  frame = Frame { width: 8.0, height: 100.0 }
+  expect headline.arrange(words, frame, Options { min_scale: 3.0 }) fails :too_wide(Phrase {
+    start: 1,
+    end: 2,
+  })
+
+  expect headline.arrange(words, frame, Options { min_scale: 1.0 }, [
+    Phrase { start: 1, end: 3 },
+  ]) fails :too_wide(Phrase { start: 1, end: 3 })
 }
