@@ -1,4 +1,4 @@
-import headline { Arrangement, Word }
+import headline { Arrangement, Frame, Options, Phrase, Word }
 
 // Measures a text in a font whose letters and spaces are all 1 by 1. Each * adds 1 to a word's
 // weight.
@@ -16,4 +16,45 @@ pub fn measured(text: Str) -> List<Word> {
 pub fn broken(text: Str, arrangement: Arrangement) -> Text {
   words = text.words().list()
   arrangement.lines.map(line => words[line.start..line.end].join(" ")).join(" / ")
+}
+
+pub fn expect_rules(
+  found: [Arrangement],
+  words: [Word],
+  frame: Frame,
+  options: Options,
+  phrases: [Phrase],
+) {
+  expect 1 <= found.size <= options.count
+  expect Set.of(found.map(each => each.breaks())).size == found.size
+  for rank, arrangement in found {
+    expect arrangement.score.is_finite()
+    expect rank == 0 or found[rank - 1].score <= arrangement.score
+
+    var next_word = 0, bottom = 0.0
+    for line in arrangement.lines {
+      expect line.start == next_word and line.end > line.start
+      expect not phrases.any(phrase => phrase.start < line.end < phrase.end)
+      expect line.top == if next_word == 0 { 0.0 } else { bottom + options.gap }
+      expect line.bottom >= line.top and line.baseline.is_finite()
+      expect_width(line, words, frame, options)
+      next_word = line.end
+      bottom = line.bottom
+    }
+
+    expect next_word == words.size and arrangement.height == bottom and bottom <= frame.height
+  }
+}
+
+// Finds the line's right edge as a caller who draws it would.
+fn expect_width(line: headline.Line, words: [Word], frame: Frame, options: Options) {
+  last_left = line.word_lefts(words).last() else panic("a line has a word")
+  right = last_left + words[line.end - 1].width * line.scale
+  expect (right / line.width).is_near(1.0, 1e-12)
+  expect options.min_scale <= line.scale <= (options.max_scale else F64.max_value())
+  if line.is_limited {
+    expect options.max_scale == line.scale and line.width <= frame.width
+  } else {
+    expect (right / frame.width).is_near(1.0, 1e-12)
+  }
 }

@@ -1,0 +1,133 @@
+// Compares the package with a slow model that tries every set of breaks and shares no code with it.
+
+import headline { Frame, Options, Phrase, Word }
+
+type Small = Int where 0 <= it <= 5
+
+type Sketch {
+  width: Small,
+  space: Small,
+  ascent: Small,
+  descent: Small,
+  weight: Small,
+  ties: Small,
+}
+
+type Sketches = List<Sketch> where 1 <= it.size <= 11
+type Settings { height: u8, count: Small, gap: Small, pull: Small, least: Small, most: Small }
+
+type Case { words: List<Word>, phrases: List<Phrase>, frame: Frame, options: Options }
+type Candidate { breaks: List<Size>, height: F64, score: F64 }
+
+fn case_of(sketches: [Sketch], settings: Settings) -> Case {
+  var phrases = List<Phrase>()
+  for at, sketch in sketches {
+    if sketch.ties == 4 {
+      phrases.push(Phrase { start: at, end: min(at + 2, sketches.size) })
+    }
+  }
+
+  Case {
+    words: sketches.map(sketch => Word {
+      width: F64(2 + 3 * sketch.width),
+      space: F64(sketch.space) / 2.0,
+      ascent: F64(3 + sketch.ascent),
+      descent: F64(sketch.descent - 2),
+      weight: F64(1 + sketch.weight),
+    }),
+    phrases,
+    // The odd fraction keeps the two versions' rounding from deciding whether a block fits.
+    frame: Frame { width: 60.0, height: F64(settings.height) * 2.0 + 20.0123457 },
+    options: Options {
+      count: 1 + 2 * settings.count,
+      gap: F64(settings.gap),
+      height_weight: F64(settings.pull * settings.pull),
+      min_scale: F64(settings.least) * 0.77,
+      max_scale: if settings.most == 0 { none } else { F64(3 + settings.most) },
+    },
+  }
+}
+
+// Finds by bisection the scale for a weight of 1 at which the words would cover the frame.
+fn Case.base_scale(self) -> F64 {
+  var low = 0.0, high = 1e4
+  for _ in 0..100 {
+    middle = (low + high) / 2.0
+    area = @words.sum(word => {
+      scale = middle * word.weight
+      (word.width + word.space) * scale * ((word.ascent + word.descent) * scale + @options.gap)
+    })
+
+    if area < @frame.width * (@frame.height + @options.gap) { low = middle } else { high = middle }
+  }
+
+  low
+}
+
+// Returns none if the breaks cut a phrase or need a line that's too small.
+fn Case.candidate(self, breaks: List<Size>, base_scale: F64) -> Candidate? {
+  if @phrases.any(phrase => breaks.any(at => phrase.start < at and at < phrase.end)) { return none }
+  var height = @options.gap * F64(breaks.size - 1), score = 0.0
+  for index, end in breaks {
+    line = @words[(breaks.get(index - 1) else 0)..end]
+    width = line.sum(word => word.width + word.space) - line[line.size - 1].space
+    scale = min(@frame.width / width, @options.max_scale else F64.infinity())
+    if scale < @options.min_scale { return none }
+    height += scale * (try line.map(word => F64(word.ascent)).max())
+    height += scale * (try line.map(word => F64(word.descent)).max())
+    score += 1.0 - width * scale / @frame.width
+    for word in line {
+      share = word.weight / @words.sum(each => F64(each.weight))
+      score += share * (scale / (base_scale * word.weight)).ln().powi(2)
+    }
+  }
+
+  score += @options.height_weight * (@frame.height - height) / @frame.height
+  Candidate { breaks, height, score }
+}
+
+fn Case.candidates(self) -> List<Candidate> {
+  base_scale = @base_scale()
+  var all = List<Candidate>()
+  for bits in 0..1 << (@words.size - 1) {
+    var breaks = List<Size>()
+    for at in 1..@words.size {
+      if ((bits >> (at - 1)) & 1) == 1 { breaks.push(at) }
+    }
+
+    breaks.push(@words.size)
+    if @candidate(breaks, base_scale) is some(found) { all.push(found) }
+  }
+
+  all
+}
+
+fn Case.expect_the_best(self) {
+  all = @candidates()
+  fitting = all.filter(each => each.height <= @frame.height).sorted_by(each => each.score)
+  found = headline.arrange(@words, @frame, @options, @phrases) catch problem {
+    expect fitting.is_empty()
+    if all.map(each => each.height).min() is some(least) {
+      expect problem is :too_tall(needed) and needed.is_near(least, 1e-9)
+    } else {
+      expect problem is :too_wide(_)
+    }
+
+    return
+  }
+
+  expect not fitting.is_empty() and found.size == min(fitting.size, @options.count)
+  for rank, arrangement in found {
+    // Arrangements with equal scores may come in either order.
+    expect arrangement.score.is_near(fitting[rank].score, 1e-9)
+    expect fitting.any(
+      each => each.breaks == arrangement.breaks()
+        and each.score.is_near(arrangement.score, 1e-9)
+        and each.height.is_near(arrangement.height, 1e-9)
+    )
+  }
+}
+
+test "it returns the best of all the ways to break a text" (text: Sketches, settings: Settings) {
+  case_of(text, settings).expect_the_best()
+}
