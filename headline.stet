@@ -43,6 +43,8 @@ pub data Options {
   min_scale: Distance = 0.0,
   // A line stops growing at this scale, and is then marked as limited.
   max_scale: Positive? = none,
+  // How many unfinished arrangements the search follows at once. Time grows in proportion.
+  breadth: Count = 256,
 } where max_scale is none or (max_scale is some(limit) and min_scale <= limit)
 
 // Holds words[start..end]. Draw them from x = 0, at `scale` times the size they were measured at.

@@ -1,7 +1,12 @@
-// Finds the ways to break a text, by working through its words and adding one line at a time.
+// Finds good ways to break a text, by working through its words and adding one line at a time.
+//
+// The number of ways doubles with each word, so this is a beam search: of the drafts that end at
+// the same word, it only goes on with some.
 
+import ./beam { Choice }
 import ./drafts { Draft }
 import ./headline { Arrangement }
+import ./outlook { Outlook }
 import ./request { Request }
 import ./scoring { Targets }
 
@@ -9,12 +14,18 @@ import ./scoring { Targets }
 pub fn arrangements(request: Request) -> List<Arrangement> {
   Request { words, frame, options, .. } = request
   targets = Targets.new(words, frame, options)
+  outlook = Outlook.new(request, targets)
 
   // drafts_by_end[n] has the drafts that hold the first n words. Inside a phrase there are none.
   var drafts_by_end: List<List<Draft>> = [[Draft.empty()]]
   for end in 1..=words.size {
-    longer = if request.may_break(end) { next_drafts(request, targets, drafts_by_end) } else { [] }
-    drafts_by_end.push(longer)
+    choices = if request.may_break(end) {
+      beam.choose(request, targets, outlook, drafts_by_end)
+    } else {
+      Set()
+    }
+
+    drafts_by_end.push(build(request, targets, drafts_by_end, choices))
   }
 
   drafts_by_end[words.size].map(draft => Arrangement {
@@ -24,15 +35,16 @@ pub fn arrangements(request: Request) -> List<Arrangement> {
   })
 }
 
-// Returns the drafts that hold one more word than any so far.
-fn next_drafts(request: Request, targets: Targets, drafts_by_end: [List<Draft>]) -> List<Draft> {
-  end = drafts_by_end.size
-  var longer = List<Draft>()
-  for start, drafts in drafts_by_end {
-    strip = request.strip(start, end) else continue
+// Builds the chosen drafts, which hold one more word than any so far.
+fn build(
+  request: Request,
+  targets: Targets,
+  drafts_by_end: [List<Draft>],
+  choices: Set<Choice>,
+) -> List<Draft> {
+  choices.map(choice => {
+    strip = request.strip(choice.start, drafts_by_end.size) else panic("a chosen line is allowed")
     cost = targets.line_cost(strip, request.frame)
-    for draft in drafts { longer.push(draft.followed_by(strip, cost, request.options)) }
-  }
-
-  longer
+    drafts_by_end[choice.start][choice.index].followed_by(strip, cost, request.options)
+  })
 }

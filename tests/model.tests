@@ -1,6 +1,7 @@
 // Compares the package with a slow model that tries every set of breaks and shares no code with it.
 
 import headline { Frame, Options, Phrase, Word }
+import random
 
 type Small = Int where 0 <= it <= 5
 
@@ -130,4 +131,55 @@ fn Case.expect_the_best(self) {
 
 test "it returns the best of all the ways to break a text" (text: Sketches, settings: Settings) {
   case_of(text, settings).expect_the_best()
+}
+
+test "it finds the best of 16,384 ways, though it only follows 256" {
+  var rng = random.new(each(u64(1), 2, 3, 4, 5, 6))
+  text = List.filled_by(15, _ => Sketch {
+    width: rng.below(6),
+    space: 2,
+    ascent: rng.below(6),
+    descent: rng.below(6),
+    weight: rng.below(3),
+    ties: 0,
+  })
+
+  height = u8(10 + rng.below(100))
+  case_of(text, Settings { height, count: 2, gap: 1, pull: 2, least: 0, most: 0 }).expect_the_best()
+}
+
+test "even the narrowest search finds as many as were asked for" (
+  text: Sketches,
+  settings: Settings,
+) {
+  case = case_of(text, settings)
+  fitting = case.candidates().count(each => each.height <= case.frame.height)
+  options = Options { ..case.options, breadth: 1 }
+  found = headline.arrange(case.words, case.frame, options, case.phrases) catch _ { [] }
+  expect found.size == min(fitting, options.count)
+}
+
+// With words that are all alike, a score only depends on how many lines there are of each length.
+// So the best score is that of some arrangement whose lines never get longer.
+fn Case.best_score_from(self, breaks: List<Size>, longest: Int, base_scale: F64) -> F64 {
+  done = breaks.last() else 0
+  if done == @words.size {
+    found = @candidate(breaks, base_scale) else panic("there are no phrases or limits")
+    return if found.height <= @frame.height { found.score } else { F64.infinity() }
+  }
+
+  var best = F64.infinity()
+  for length in 1..=min(longest, @words.size - done) {
+    best = min(best, @best_score_from(breaks + [done + length], length, base_scale))
+  }
+
+  best
+}
+
+test "30 words that are all alike don't crowd out their best arrangement" {
+  words = List.filled(30, Word { width: 3.0, space: 0.3, ascent: 0.73, descent: 0.0 })
+  frame = Frame { width: 600.0, height: each(735.0, 1230.0, 1335.0, 1635.0, 1740.0) }
+  case = Case { words, phrases: [], frame, options: Options { gap: 6.0 } }
+  found = headline.arrange(words, frame, case.options)
+  expect found[0].score.is_near(case.best_score_from([], 30, case.base_scale()), 1e-9)
 }
