@@ -4,9 +4,13 @@
 import ./headline { Frame, Options, Word }
 import ./strips { Strip }
 
-// A word's ideal size, and its share of all the weight. Sizes are compared by their logarithms, so
-// that half the size is as bad as twice the size.
-type Target { log_scale: F64, share: F64 }
+// How much a word that's too large counts for, if it covers the whole frame. Without this, the
+// cheapest way to fill a frame would be to give a short word such as "of" a huge line of its own.
+const upstaging_weight = 2.0
+
+// A word's ideal size, its share of all the weight, and its width at scale 1. Sizes are compared by
+// their logarithms, so that half the size is as bad as twice the size.
+type Target { log_scale: F64, share: F64, width: F64 }
 
 pub type Targets { by_word: List<Target> }
 
@@ -18,6 +22,7 @@ pub fn Targets.new(words: [Word], frame: Frame, options: Options) -> Targets {
     by_word: words.map(word => Target {
       log_scale: (base * word.weight).ln(),
       share: word.weight / total_weight,
+      width: word.width,
     }),
   }
 }
@@ -38,12 +43,15 @@ fn base_scale(words: [Word], frame: Frame, options: Options) -> F64 {
 }
 
 // The cost grows with the square of each word's error, and important words count for more.
+// So does a word that's too large, by how much of the frame it covers.
 // A limited line also costs the share of the width that it leaves empty.
 pub fn Targets.line_cost(self, strip: Strip, frame: Frame) -> F64 {
   log_scale = strip.scale.ln()
   emphasis = @by_word[strip.start..strip.end].sum(target => {
     error = log_scale - target.log_scale
-    target.share * error * error
+    covered = target.width * strip.scale * strip.height / (frame.width * frame.height)
+    importance = if error > 0.0 { target.share + upstaging_weight * covered } else { target.share }
+    importance * error * error
   })
 
   if strip.is_limited { emphasis + (1.0 - strip.width / frame.width) } else { emphasis }

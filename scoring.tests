@@ -19,9 +19,9 @@ test "the same error costs more in a more important word" {
   frame = Frame { width: 10.0, height: 1.0 }
   targets = Targets.new(words, frame, Options {})
   half_size = Strip { ..strips.fit(words, 0, 1, frame, Options {}), scale: 1.5 }
-  double_size = Strip { ..strips.fit(words, 1, 2, frame, Options {}), scale: 2.0 }
+  minor_half_size = Strip { ..strips.fit(words, 1, 2, frame, Options {}), scale: 0.5 }
   expect targets.line_cost(half_size, frame)
-    .is_near(3.0 * targets.line_cost(double_size, frame), 1e-12)
+    .is_near(3.0 * targets.line_cost(minor_half_size, frame), 1e-12)
 }
 
 test "unused height costs its share of the frame, times the height's weight" {
@@ -35,4 +35,12 @@ test "a limited line costs the share of the width that it leaves empty" {
   options = Options { max_scale: 2.0 }
   strip = strips.fit([square(1.0)], 0, 1, frame, options)
   expect Targets.new([square(1.0)], frame, options).line_cost(strip, frame) == 0.75
+}
+
+test "a word that's too large also costs by how much of the frame it covers" {
+  words = [square(3.0), square(1.0)]
+  frame = Frame { width: 10.0, height: 1.0 }
+  double_size = strips.fit(words, 1, 2, Frame { width: 2.0, height: 1.0 }, Options {})
+  cost = Targets.new(words, frame, Options {}).line_cost(double_size, frame)
+  expect cost.is_near((0.25 + 2.0 * 0.4) * F64(2).ln().powi(2), 1e-12)
 }

@@ -74,12 +74,15 @@ fn Case.candidate(self, breaks: List<Size>, base_scale: F64) -> Candidate? {
     width = line.sum(word => word.width + word.space) - line[line.size - 1].space
     scale = min(@frame.width / width, @options.max_scale else F64.infinity())
     if scale < @options.min_scale { return none }
-    height += scale * (try line.map(word => F64(word.ascent)).max())
-    height += scale * (try line.map(word => F64(word.descent)).max())
+    ascent = try line.map(word => F64(word.ascent)).max()
+    descent = try line.map(word => F64(word.descent)).max()
+    height += scale * (ascent + descent)
     score += 1.0 - width * scale / @frame.width
     for word in line {
       share = word.weight / @words.sum(each => F64(each.weight))
-      score += share * (scale / (base_scale * word.weight)).ln().powi(2)
+      ratio = scale / (base_scale * word.weight)
+      area = word.width * (ascent + descent) * scale * scale / @frame.width / @frame.height
+      score += share * ratio.ln().powi(2) + 2.0 * area * max(ratio, 1.0).ln().powi(2)
     }
   }
 

@@ -34,10 +34,10 @@ test "the rules hold for any measurements" (
 const passage =
   "IT WAS THE BEST** OF TIMES IT WAS THE WORST** OF TIMES IT WAS THE AGE OF WISDOM* AGAIN "
 
-test "a text of 95 words comes within a hundredth of the frame's height" {
+test "95 words come within a hundredth of the frame's height, if that's given weight" {
   words = measured(passage.repeat(5))
   frame = Frame { width: 600.0, height: each(200.0, 900.0, 5000.0) }
-  options = Options { gap: 4.0 }
+  options = Options { gap: 4.0, height_weight: 20.0 }
   phrases = [Phrase { start: 3, end: 6 }, Phrase { start: 40, end: 44 }]
   found = headline.arrange(words, frame, options, phrases)
   expect_rules(found, words, frame, options, phrases)

@@ -1,0 +1,90 @@
+import cli
+import headline { Arrangement, Frame, Options, Phrase, Positive, Word }
+import markup
+import ./font
+
+const sample = "The only thing we have to fear** is fear*** itself*"
+const margin = 32.0
+
+// Prints an SVG picture of the three best posters for a text.
+data Command {
+  text: Text?,               // each * makes a word more important, and a ~ keeps two words together
+  height: Positive = 560.0,  // the height of the frame, which is 400 wide
+}
+
+Command is cli.Cli { text as "TEXT", height as "--height" }
+
+type Wording { texts: List<Text> = [], words: List<Word> = [], phrases: List<Phrase> = [] }
+type Unreadable { word: Text }
+
+Unreadable is Shown {
+  fn text(self) -> Text { "the demo's font can't set \"{@word}\"" }
+}
+
+fn read_wording(marked: Str) -> Wording {
+  var text = Wording {}
+  for group in marked.words() {
+    start = text.words.size
+    for word in group.split('~') {
+      letters = word.replace("*", "").upper_ascii()
+      weight = F64(1 + word.count("*"))
+      text.words.push(font.measure(letters, weight) else fail Unreadable { word })
+      text.texts.push(letters)
+    }
+
+    text.phrases.push(Phrase { start, end: text.words.size })
+  }
+
+  text
+}
+
+fn arrange(text: Wording, frame: Frame) -> List<Arrangement> {
+  options = Options { count: 3, gap: 10.0, max_scale: 260.0 }
+  headline.arrange(text.words, frame, options, text.phrases)
+}
+
+// Draws each word by itself at its measured width, so the block is solid even in a fallback font.
+fn draw_words(text: Wording, block: Arrangement) -> List<Html> {
+  var drawn = List<Html>()
+  for line in block.lines {
+    for offset, left in line.word_lefts(text.words) {
+      at = line.start + offset
+      word = text.words[at]
+      color = if word.weight > 1.0 { "#c8321e" } else { "#1e2430" }
+      drawn.push("""
+        <text x="{left.to_fixed(2)}" y="{line.baseline.to_fixed(2)}" fill="{color}"
+          font-size="{line.scale.to_fixed(2)}" textLength="{(word.width * line.scale).to_fixed(2)}"
+          lengthAdjust="spacingAndGlyphs">{text.texts[at]}</text>
+        """)
+    }
+  }
+
+  drawn
+}
+
+fn draw_posters(text: Wording, blocks: [Arrangement], frame: Frame) -> Html {
+  width = frame.width + 2.0 * margin
+  height = frame.height + 2.0 * margin
+  var posters = List<Html>()
+  for rank, block in blocks {
+    left = F64(rank) * (width + margin)
+    top = margin + (frame.height - block.height) / 2.0
+    posters.push("""
+      <rect x="{left}" width="{width}" height="{height}" fill="#f6efe0"/>
+      <g transform="translate({left + margin} {top.to_fixed(2)})">{draw_words(text, block)}</g>
+      """)
+  }
+
+  """
+    <svg xmlns="http://www.w3.org/2000/svg" width="{F64(blocks.size) * (width + margin) - margin}"
+      height="{height}" font-family="{font.family}" font-weight="bold">{posters}</svg>
+    """
+}
+
+fn main() -> u8 {
+  command = cli.read<Command>("demo") catch e { return cli.report(e) }
+  text = read_wording(command.text else sample)
+  frame = Frame { width: 400.0, height: command.height }
+  Console.print(draw_posters(text, arrange(text, frame), frame).text())
+  0
+}
