@@ -1,6 +1,7 @@
 // Scales a run of words to the frame's width, and stacks such runs into a block.
 
 import ./headline { Frame, Line, Options, Word }
+import ./rules
 
 // A line that has its size, but has no place in a block yet. Its lengths are already scaled.
 pub data Strip {
@@ -17,16 +18,26 @@ pub data Strip {
 pub fn fit(words: [Word], start: Size, end: Size, frame: Frame, options: Options) -> Strip {
   require start < end <= words.size
 
+  spec natural = rules.natural_width(words, start, end)
+  claim result.start == start and result.end == end
+  claim rules.fills_width(natural, result.scale, result.is_limited, frame, options)
+  claim result.width == natural * result.scale
+  claim result.height >= 0.0
+
   first = words[start]
   var width: F64 = first.width, ascent: F64 = first.ascent, descent: F64 = first.descent
   for at in start + 1..end {
+    invariant width == rules.natural_width(words, start, at)
+    invariant 1e-9 <= width <= 1e30  // A word is too small to change a sum as large as that.
+    invariant first.ascent <= ascent <= 1e9 and first.descent <= descent <= 1e9
+
     width = width + words[at - 1].space + words[at].width
     ascent = max(ascent, words[at].ascent)
     descent = max(descent, words[at].descent)
   }
 
-  full_scale = frame.width / width
-  scale = if options.max_scale is some(limit) { min(full_scale, limit) } else { full_scale }
+  (scale, is_limited) = scale_to_fill(width, frame, options)
+  prove ascent + descent >= 0.0
   Strip {
     start,
     end,
@@ -34,7 +45,23 @@ pub fn fit(words: [Word], start: Size, end: Size, frame: Frame, options: Options
     width: width * scale,
     ascent: ascent * scale,
     height: (ascent + descent) * scale,
-    is_limited: scale < full_scale,
+    is_limited,
+  }
+}
+
+// Returns the scale for a line of this natural width, and whether max_scale stopped it.
+fn scale_to_fill(width: F64, frame: Frame, options: Options) -> (F64, Bool) {
+  proved require 1e-9 <= width <= 1e30
+  claim 0.0 < result.0 <= 1e19
+  claim rules.fills_width(width, result.0, result.1, frame, options)
+
+  scale = frame.width / width
+  prove (width * scale - frame.width).abs() <= 1e-13 * frame.width
+  if options.max_scale is some(limit) and limit < scale {
+    prove width * limit - frame.width <= 1e-12 * frame.width
+    (limit, true)
+  } else {
+    (scale, false)
   }
 }
 
