@@ -1,6 +1,8 @@
 // A draft is an arrangement of the text's first few words, which grows a line at a time.
 
 import ./headline { Line, Options }
+import ./request { Request }
+import ./rules
 import ./strips { Strip }
 
 // Drafts that start alike share those lines, so adding a line doesn't copy the ones above it.
@@ -14,15 +16,35 @@ pub fn Draft.empty() -> Draft {
 }
 
 pub fn Draft.followed_by(self, strip: Strip, cost: F64, options: Options) -> Draft {
+  claim identical(result.all_lines(), @all_lines() + [strip.place(@height, options)])
+  claim identical(result.height, strip.place(@height, options).bottom)
+
   line = strip.place(@height, options)
   Draft { lines: Frozen.of(Lines.more(@lines, line)), height: line.bottom, cost: @cost + cost }
 }
 
-pub fn Draft.line_list(self) -> List<Line> { listed(@lines) }
+pub fn Draft.line_list(self) -> List<Line> {
+  claim identical(result, @all_lines())
+
+  listed(@lines)
+}
 
 fn listed(lines: Lines) -> List<Line> {
+  claim identical(result, sequence(lines))
+
   :more(above, last) = lines else return []
   var list = listed(above)
   list.push(last)
   list
+}
+
+pub spec fn Draft.all_lines(self) -> [Line] { sequence(@lines) }
+
+pub spec fn Draft.is_sound(self, end: Int, request: Request) -> Bool {
+  rules.is_block(@all_lines(), end, @height, request)
+}
+
+spec fn sequence(lines: Lines) -> [Line] {
+  :more(above, last) = lines else return []
+  sequence(above) + [last]
 }

@@ -6,6 +6,7 @@
 pub module
 
 import ./request { Request }
+import ./rules
 import ./search
 
 // These ranges keep out NaN and infinity, and numbers that would overflow when they're multiplied.
@@ -85,6 +86,17 @@ pub fn arrange(
   options: Options = Options {},
   phrases: [Phrase] = [],
 ) -> List<Arrangement> fails Problem {
+  claim if succeeds {
+    every each in result {
+      rules.is_block(each.lines, words.size, each.height, Request {
+        words,
+        phrases,
+        frame,
+        options,
+      }) and each.height <= frame.height
+    }
+  }
+
   if phrases.first_where(phrase => phrase.end > words.size) is some(phrase) {
     fail :phrase_past_end(phrase)
   }

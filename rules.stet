@@ -1,7 +1,8 @@
 // The terms that the package's claims are written in. None of this is compiled, and it calls none
 // of the code that it describes.
 
-import ./headline { Frame, Options, Word }
+import ./headline { Frame, Line, Options, Word }
+import ./request { Request }
 
 // The width of words[start..end] at scale 1, with the spaces between them.
 pub spec fn natural_width(words: [Word], start: Int, end: Int) -> F64 {
@@ -26,5 +27,32 @@ pub spec fn fills_width(
       options.max_scale is some(limit) and scale == limit and limit < frame.width / natural
     } else {
       -overhang <= 1e-12 * frame.width
+    }
+}
+
+// The line holds at least one word, has the right size, and doesn't end inside a phrase.
+pub spec fn is_sound_line(line: Line, request: Request) -> Bool {
+  natural = natural_width(request.words, line.start, line.end)
+  line.start < line.end <= request.words.size
+    and fills_width(natural, line.scale, line.is_limited, request.frame, request.options)
+    and line.width == natural * line.scale
+    and line.scale >= request.options.min_scale
+    and every phrase in request.phrases { line.end <= phrase.start or line.end >= phrase.end }
+}
+
+// The lines hold the first `end` words, once each and in order. They're stacked from 0 down to
+// `height`, with the gap between them.
+pub spec fn is_block(lines: [Line], end: Int, height: F64, request: Request) -> Bool {
+  last = lines.last() else return end == 0 and height == 0.0
+  lines[0].start == 0
+    and lines[0].top == 0.0
+    and last.end == end
+    and last.bottom == height
+    and (every line in lines {
+      is_sound_line(line, request) and 0.0 <= line.top <= line.bottom <= height
+    })
+    and every i in 1..lines.size {
+      lines[i].start == lines[i - 1].end
+        and lines[i].top == lines[i - 1].bottom + request.options.gap
     }
 }

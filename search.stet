@@ -8,24 +8,31 @@ import ./drafts { Draft }
 import ./headline { Arrangement }
 import ./outlook { Outlook }
 import ./request { Request }
+import ./rules
 import ./scoring { Targets }
 
 // Returns arrangements of all the words, in no order. Some may be taller than the frame.
 pub fn arrangements(request: Request) -> List<Arrangement> {
+  claim every each in result {
+    rules.is_block(each.lines, request.words.size, each.height, request)
+  }
+
   Request { words, frame, options, .. } = request
   targets = Targets.new(words, frame, options)
   outlook = Outlook.new(request, targets)
 
   // drafts_by_end[n] has the drafts that hold the first n words. Inside a phrase there are none.
   var drafts_by_end: List<List<Draft>> = [[Draft.empty()]]
-  for end in 1..=words.size {
-    choices = if request.may_break(end) {
-      beam.choose(request, targets, outlook, drafts_by_end)
-    } else {
-      Set()
-    }
+  for last_word in 0..words.size {
+    invariant drafts_by_end.size == last_word + 1
+    invariant every end, drafts in drafts_by_end { are_sound(drafts, end, request) }
 
-    drafts_by_end.push(build(request, targets, drafts_by_end, choices))
+    if request.may_break(last_word + 1) {
+      choices = beam.choose(request, targets, outlook, drafts_by_end)
+      drafts_by_end.push(build(request, targets, drafts_by_end, choices))
+    } else {
+      drafts_by_end.push([])
+    }
   }
 
   drafts_by_end[words.size].map(draft => Arrangement {
@@ -42,9 +49,30 @@ fn build(
   drafts_by_end: [List<Draft>],
   choices: Set<Choice>,
 ) -> List<Draft> {
-  choices.map(choice => {
-    strip = request.strip(choice.start, drafts_by_end.size) else panic("a chosen line is allowed")
-    cost = targets.line_cost(strip, request.frame)
-    drafts_by_end[choice.start][choice.index].followed_by(strip, cost, request.options)
-  })
+  proved require request.may_break(drafts_by_end.size)
+  proved require every end, drafts in drafts_by_end { are_sound(drafts, end, request) }
+  claim are_sound(result, drafts_by_end.size, request)
+
+  var built = List<Draft>()
+  for choice in choices.keys() {
+    invariant are_sound(built, drafts_by_end.size, request)
+
+    draft = drafts_by_end[choice.start][choice.index]
+    built.push(extend(request, targets, draft, choice.start, drafts_by_end.size))
+  }
+
+  built
+}
+
+// Adds words[start..end] to the draft as a new line.
+fn extend(request: Request, targets: Targets, draft: Draft, start: Size, end: Size) -> Draft {
+  proved require draft.is_sound(start, request) and request.may_break(end)
+  claim result.is_sound(end, request)
+
+  strip = request.strip(start, end) else panic("a chosen line is allowed")
+  draft.followed_by(strip, targets.line_cost(strip, request.frame), request.options)
+}
+
+spec fn are_sound(drafts: [Draft], end: Int, request: Request) -> Bool {
+  every draft in drafts { draft.is_sound(end, request) }
 }
