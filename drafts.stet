@@ -40,6 +40,8 @@ fn listed(lines: Lines) -> List<Line> {
 
 pub spec fn Draft.all_lines(self) -> [Line] { sequence(@lines) }
 
+pub spec fn Draft.breaks(self) -> [Int] { rules.breaks_of(@all_lines()) }
+
 pub spec fn Draft.is_sound(self, end: Int, request: Request) -> Bool {
   rules.is_block(@all_lines(), end, @height, request)
 }

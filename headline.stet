@@ -97,6 +97,12 @@ pub fn arrange(
     }
   }
 
+  claim if succeeds { rules.have_different_breaks(result) }
+  claim if succeeds { 1 <= result.size <= options.count }
+  claim if succeeds {
+    every i in 1..result.size { not (result[i].score < result[i - 1].score) }
+  }
+
   if phrases.first_where(phrase => phrase.end > words.size) is some(phrase) {
     fail :phrase_past_end(phrase)
   }

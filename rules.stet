@@ -1,7 +1,7 @@
 // The terms that the package's claims are written in. None of this is compiled, and it calls none
 // of the code that it describes.
 
-import ./headline { Frame, Line, Options, Word }
+import ./headline { Arrangement, Frame, Line, Options, Word }
 import ./request { Request }
 
 // The width of words[start..end] at scale 1, with the spaces between them.
@@ -55,4 +55,14 @@ pub spec fn is_block(lines: [Line], end: Int, height: F64, request: Request) -> 
       lines[i].start == lines[i - 1].end
         and lines[i].top == lines[i - 1].bottom + request.options.gap
     }
+}
+
+pub spec fn breaks_of(lines: [Line]) -> [Int] { lines.map(line => Int(line.end)) }
+
+pub spec fn have_different_breaks(arrangements: [Arrangement]) -> Bool {
+  every i in 0..arrangements.size {
+    every j in 0..i {
+      breaks_of(arrangements[i].lines) != breaks_of(arrangements[j].lines)
+    }
+  }
 }

@@ -17,6 +17,8 @@ pub fn arrangements(request: Request) -> List<Arrangement> {
     rules.is_block(each.lines, request.words.size, each.height, request)
   }
 
+  claim rules.have_different_breaks(result)
+
   Request { words, frame, options, .. } = request
   targets = Targets.new(words, frame, options)
   outlook = Outlook.new(request, targets)
@@ -26,6 +28,7 @@ pub fn arrangements(request: Request) -> List<Arrangement> {
   for last_word in 0..words.size {
     invariant drafts_by_end.size == last_word + 1
     invariant every end, drafts in drafts_by_end { are_sound(drafts, end, request) }
+    invariant every drafts in drafts_by_end { are_different(drafts) }
 
     if request.may_break(last_word + 1) {
       choices = beam.choose(request, targets, outlook, drafts_by_end)
@@ -51,11 +54,20 @@ fn build(
 ) -> List<Draft> {
   proved require request.may_break(drafts_by_end.size)
   proved require every end, drafts in drafts_by_end { are_sound(drafts, end, request) }
+  proved require every drafts in drafts_by_end { are_different(drafts) }
   claim are_sound(result, drafts_by_end.size, request)
+  claim are_different(result)
 
   var built = List<Draft>()
-  for choice in choices.keys() {
-    invariant are_sound(built, drafts_by_end.size, request)
+  listed = choices.keys()
+  for at, choice in listed {
+    invariant are_sound(built, drafts_by_end.size, request) and built.size == at
+    invariant every i in 0..at {
+      listed[i].start < drafts_by_end.size
+        and listed[i].index < drafts_by_end[listed[i].start].size
+        and built[i].breaks()
+          == drafts_by_end[listed[i].start][listed[i].index].breaks() + [drafts_by_end.size]
+    }
 
     draft = drafts_by_end[choice.start][choice.index]
     built.push(extend(request, targets, draft, choice.start, drafts_by_end.size))
@@ -68,6 +80,7 @@ fn build(
 fn extend(request: Request, targets: Targets, draft: Draft, start: Size, end: Size) -> Draft {
   proved require draft.is_sound(start, request) and request.may_break(end)
   claim result.is_sound(end, request)
+  claim result.breaks() == draft.breaks() + [end]
 
   strip = request.strip(start, end) else panic("a chosen line is allowed")
   draft.followed_by(strip, targets.line_cost(strip, request.frame), request.options)
@@ -75,4 +88,10 @@ fn extend(request: Request, targets: Targets, draft: Draft, start: Size, end: Si
 
 spec fn are_sound(drafts: [Draft], end: Int, request: Request) -> Bool {
   every draft in drafts { draft.is_sound(end, request) }
+}
+
+spec fn are_different(drafts: [Draft]) -> Bool {
+  every i in 0..drafts.size {
+    every j in 0..i { drafts[i].breaks() != drafts[j].breaks() }
+  }
 }
