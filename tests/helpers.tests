@@ -38,6 +38,7 @@ pub fn expect_rules(
       expect line.top == if next_word == 0 { 0.0 } else { bottom + options.gap }
       expect line.bottom >= line.top and line.baseline.is_finite()
       expect_width(line, words, frame, options)
+      expect_ink_inside(line, words[line.start..line.end])
       next_word = line.end
       bottom = line.bottom
     }
@@ -57,4 +58,12 @@ fn expect_width(line: headline.Line, words: [Word], frame: Frame, options: Optio
   } else {
     expect (right / frame.width).is_near(1.0, 1e-12)
   }
+}
+
+// The highest word reaches the line's top from its baseline, and the deepest reaches its bottom.
+fn expect_ink_inside(line: headline.Line, words: [Word]) {
+  highest = words.map(word => line.baseline - word.ascent * line.scale).min() else panic("no word")
+  deepest = words.map(word => line.baseline + word.descent * line.scale).max() else panic("no word")
+  rounding = 1e-12 * (line.bottom + line.baseline.abs())
+  expect highest.is_near(line.top, rounding) and deepest.is_near(line.bottom, rounding)
 }
