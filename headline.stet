@@ -80,20 +80,18 @@ Problem is Shown {
 }
 
 // Returns ways to set the words as a solid block in the frame, best first. There's at least one.
+// It only fails with `too_tall` or `too_wide` if there's no way at all.
 pub fn arrange(
   words: [Word],
   frame: Frame,
   options: Options = Options {},
   phrases: [Phrase] = [],
 ) -> List<Arrangement> fails Problem {
+  spec asked = Request { words, phrases, frame, options }
+
   claim if succeeds {
     every each in result {
-      rules.is_block(each.lines, words.size, each.height, Request {
-        words,
-        phrases,
-        frame,
-        options,
-      }) and each.height <= frame.height
+      rules.is_block(each.lines, words.size, each.height, asked) and each.height <= frame.height
     }
   }
 

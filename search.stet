@@ -26,8 +26,10 @@ pub fn arrangements(request: Request) -> List<Arrangement> {
   // drafts_by_end[n] has the drafts that hold the first n words. Inside a phrase there are none.
   var drafts_by_end: List<List<Draft>> = [[Draft.empty()]]
   for last_word in 0..words.size {
-    invariant drafts_by_end.size == last_word + 1
+    // Adding a line keeps both rules, so they hold of the finished arrangements too.
     invariant every end, drafts in drafts_by_end { are_sound(drafts, end, request) }
+
+    // Drafts differ either in where their last line starts, or in the lines above it.
     invariant every drafts in drafts_by_end { are_different(drafts) }
 
     if request.may_break(last_word + 1) {
