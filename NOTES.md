@@ -12,3 +12,11 @@
 4. No arrangement is taller than the frame, and its lines don't overlap.
 5. No two arrangements have the same breaks, and the better one comes first.
 6. I'm only told that my text doesn't fit if there's no way to fit it.
+
+## Other rules
+- Phrases that share a word are kept on one line together. A phrase of one word or none changes nothing.
+- A text with no words has one arrangement, with no lines and a height of 0.
+- A line that reaches the full width exactly at `max_scale` isn't marked.
+- The space after a line's last word doesn't count toward its width. A word's width is taken as given, so its side bearings do.
+- A word has to have some width and some height, but its ascent or its descent may be negative.
+- The same request always gets the same answer, but arrangements with equal scores come in no promised order.
