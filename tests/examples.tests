@@ -1,4 +1,4 @@
-import headline { Frame, Line, Options, Phrase }
+import headline { Frame, Line, Options, Phrase, Problem, Word }
 import ./helpers { broken, measured }
 
 fn best(text: Str, frame: Frame, options: Options = Options {}) -> Text {
@@ -126,4 +126,36 @@ test "a word or a phrase that's too wide at min_scale is named" {
   expect headline.arrange(words, frame, Options { min_scale: 1.0 }, [
     Phrase { start: 1, end: 3 },
   ]) fails :too_wide(Phrase { start: 1, end: 3 })
+}
+
+test "the defaults are the ones that the README lists" {
+  expect Options {} == Options {
+    count: 5,
+    gap: 0.0,
+    max_scale: none,
+    min_scale: 0.0,
+    height_weight: 2.0,
+    breadth: 256,
+  }
+
+  expect Word { width: 1.0, space: 0.0, ascent: 1.0, descent: 0.0 }.weight == 1.0
+}
+
+test "the README's example gives the sizes and baselines that it shows" {
+  words = [(1.8, 1.0), (2.0, 1.0), (2.9, 3.0), (2.6, 1.0), (3.1, 1.0)].map(
+    ((width, weight)) => Word { width, space: 0.35, ascent: 0.73, descent: 0.0, weight }
+  )
+  frame = Frame { width: 400.0, height: 250.0 }
+  block = headline.arrange(words, frame, Options { gap: 10.0 }, [Phrase { start: 3, end: 5 }])[0]
+  expect broken("WE ALL LOVE NEW YORK", block) == "WE ALL / LOVE / NEW YORK"
+  expect block.lines.map(line => "{line.scale.to_fixed(1)} at {line.baseline.to_fixed(1)}")
+    == ["96.4 at 70.4", "137.9 at 181.1", "66.1 at 239.3"]
+}
+
+test "each refusal says what's wrong" {
+  expect "{Problem.too_tall(52.5)}" == "the text needs a frame that's at least 52.5 high"
+  expect "{Problem.too_wide(Phrase { start: 1, end: 3 })}"
+    == "words 1..3 are wider than the frame at min_scale"
+  expect "{Problem.phrase_past_end(Phrase { start: 3, end: 5 })}"
+    == "the phrase 3..5 runs past the last word"
 }
