@@ -186,3 +186,49 @@ test "30 words that are all alike don't crowd out their best arrangement" {
   found = headline.arrange(words, frame, case.options)
   expect found[0].score.is_near(case.best_score_from([], 30, case.base_scale()), 1e-9)
 }
+
+// The first nine words are so flat that all 256 ways to break them are within a band of each other,
+// and the last is only tall on a line of its own. Height is all that counts, so the taller a draft
+// the better it looks, and the search can't tell that it's too tall until the last line.
+fn misleading_case(frame_height: F64, options: Options) -> Case {
+  var words = [1.0, 1.13, 1.29, 1.47, 1.71, 1.93, 2.23, 2.57, 2.99].map(width => Word {
+    width,
+    space: 0.1,
+    ascent: 1e-5,
+    descent: 0.0,
+  })
+
+  words.push(Word { width: 1.0, space: 0.1, ascent: 1.0, descent: 0.0 })
+  Case {
+    words,
+    phrases: [],
+    frame: Frame { width: 1.0, height: frame_height },
+    options: Options { ..options, height_weight: 1e9 },
+  }
+}
+
+test "ten words get their best arrangement at the default breadth, though 254 others look better" {
+  roomy = misleading_case(2.0, Options {})
+  tall = roomy.candidates().filter(each => each.breaks.has(9)).sorted_by(each => each.height)
+  expect tall.size == 256
+
+  // The shortest draft is always kept, so the second shortest is the hardest to find.
+  rank = each(1, 2, 100, 254)
+  case = misleading_case((tall[rank].height + tall[rank + 1].height) / 2.0, Options { count: 1 })
+  best = case.candidates()
+      .filter(each => each.height <= case.frame.height)
+      .min_by(each => each.score)
+    else panic("the shorter ones fit")
+  expect best.breaks == tall[rank].breaks
+  expect headline.arrange(case.words, case.frame, case.options)[0].breaks() == best.breaks
+}
+
+test "a count above the breadth gets what a search of that breadth would" (
+  text: Sketches,
+  settings: Settings,
+) {
+  Case { words, phrases, frame, options } = case_of(text, settings)
+  narrow = headline.arrange(words, frame, Options { ..options, breadth: 1 }, phrases) catch _ { [] }
+  matched = Options { ..options, breadth: options.count }
+  expect narrow == (headline.arrange(words, frame, matched, phrases) catch _ { [] })
+}
