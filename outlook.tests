@@ -1,4 +1,5 @@
-import ./headline { Frame, Options, Word }
+import ./headline { Frame, Options, Phrase, Word }
+import ./strips
 
 type Small = Int where 0 <= it <= 5
 type Sketch { width: Small, ascent: Small, weight: Small, starts_line: Bool }
@@ -90,4 +91,16 @@ test "a draft has an estimate if the last word only fits because the heights' su
   expect Outlook.new(request, Targets.new(words, frame, Options {}))
     .least_cost(request, 1, height)
     .is_finite()
+}
+
+test "an estimate doesn't count on a break inside a phrase" {
+  words = List.filled(3, Word { width: 1.0, space: 0.0, ascent: 1.0, descent: 0.0 })
+  frame = Frame { width: 1.0, height: 3.0 }
+  free = Request { words, phrases: [], frame, options: Options {} }
+  tied = Request { ..free, phrases: [Phrase { start: 1, end: 3 }] }
+  targets = Targets.new(words, frame, Options {})
+  together = targets.line_cost(strips.fit(words, 1, 3, frame, Options {}), frame)
+    + scoring.unused_height_cost(1.5, frame, Options {})
+  expect Outlook.new(tied, targets).least_cost(tied, 1, 1.0).is_near(together, 1e-9)
+  expect Outlook.new(free, targets).least_cost(free, 1, 1.0) < together - 0.1
 }

@@ -159,3 +159,10 @@ test "each refusal says what's wrong" {
   expect "{Problem.phrase_past_end(Phrase { start: 3, end: 5 })}"
     == "the phrase 3..5 runs past the last word"
 }
+
+test "equal limits set every line at one scale" {
+  options = Options { min_scale: 2.0, max_scale: 2.0 }
+  found = headline.arrange(measured("AA B C"), Frame { width: 6.0, height: 4.0 }, options)
+  expect found.map(each => each.lines.map(line => (line.end, line.scale, line.is_limited)))
+    == [[(1, 2.0, true), (3, 2.0, false)]]
+}
