@@ -96,6 +96,12 @@ pub fn arrange(
   }
 
   claim if succeeds { rules.have_different_breaks(result) }
+  claim if succeeds {
+    every i in 0..result.size {
+      every j in 0..i { result[i].breaks() != result[j].breaks() }
+    }
+  }
+
   claim if succeeds { 1 <= result.size <= options.count }
   claim if succeeds {
     every i in 1..result.size { not (result[i].score < result[i - 1].score) }
@@ -119,16 +125,32 @@ pub fn arrange(
 }
 
 // Returns the position of the word after each line, so the last is the number of words.
-pub fn Arrangement.breaks(self) -> List<Size> { @lines.map(line => line.end) }
+pub fn Arrangement.breaks(self) -> List<Size> {
+  claim result.size == @lines.size
+  claim every at, line in @lines { result[at] == line.end }
+
+  @lines.map(line => line.end)
+}
 
 // Returns the x at which each of the line's words starts. Pass all the words that were arranged.
 pub fn Line.word_lefts(self, words: [Word]) -> List<F64> {
   require @start <= @end <= words.size
 
+  claim result.size == @end - @start
+  claim every at in @start..@end {
+    identical(result[at - @start], rules.natural_left(words, @start, at) * @scale)
+  }
+
+  // This adds in the same order as a line's width does, so that the two round alike.
   var lefts = List<F64>(), left = 0.0
-  for word in words[@start..@end] {
+  for at in @start..@end {
+    invariant identical(left, rules.natural_left(words, @start, at)) and lefts.size == at - @start
+    invariant every done in @start..at {
+      identical(lefts[done - @start], rules.natural_left(words, @start, done) * @scale)
+    }
+
     lefts.push(left * @scale)
-    left += word.width + word.space
+    left = left + words[at].width + words[at].space
   }
 
   lefts

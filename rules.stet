@@ -11,6 +11,15 @@ pub spec fn natural_width(words: [Word], start: Int, end: Int) -> F64 {
   natural_width(words, start, end - 1) + words[end - 2].space + words[end - 1].width
 }
 
+// Where words[at] starts at scale 1, in a line that starts with words[start].
+pub spec fn natural_left(words: [Word], start: Int, at: Int) -> F64 {
+  if 0 <= start < at <= words.size {
+    natural_width(words, start, at) + words[at - 1].space
+  } else {
+    0.0
+  }
+}
+
 // A line isn't above max_scale, and never sticks out. It fills the width to within a part in 10^12
 // unless it's marked, and it's only marked if it's at max_scale and could otherwise be larger.
 pub spec fn fills_width(
