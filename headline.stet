@@ -5,6 +5,7 @@
 
 pub module
 
+import ./proofs/ink
 import ./request { Request }
 import ./rules
 import ./search
@@ -95,6 +96,13 @@ pub fn arrange(
     }
   }
 
+  claim if succeeds {
+    every each in result {
+      rules.is_ink_inside(each.lines, words, frame)
+        and rules.is_ink_apart(each.lines, words, frame, options.gap)
+    }
+  }
+
   claim if succeeds { rules.have_different_breaks(result) }
   claim if succeeds {
     every i in 0..result.size {
@@ -121,6 +129,13 @@ pub fn arrange(
   found.retain(each => each.height <= frame.height)
   found.sort_by(each => each.score)
   found.truncate(options.count)
+  prove every each in found {
+    rules.is_ink_inside(each.lines, words, frame)
+      and rules.is_ink_apart(each.lines, words, frame, options.gap)
+  } by {
+    ink.stays_in_place(each.lines, each.height, request)
+  }
+
   found
 }
 

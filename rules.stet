@@ -6,6 +6,9 @@ import ./request { Request }
 
 // The width of words[start..end] at scale 1, with the spaces between them.
 pub spec fn natural_width(words: [Word], start: Int, end: Int) -> F64 {
+  // A word is too small to change a sum as large as 1e30.
+  claim if 0 <= start < end <= words.size { 1e-9 <= result <= 1e30 }
+
   if not (0 <= start < end <= words.size) { return 0.0 }
   if end == start + 1 { return words[start].width }
   natural_width(words, start, end - 1) + words[end - 2].space + words[end - 1].width
@@ -18,6 +21,54 @@ pub spec fn natural_left(words: [Word], start: Int, at: Int) -> F64 {
   } else {
     0.0
   }
+}
+
+// How far the highest of words[start..end] reaches above the baseline, at scale 1.
+pub spec fn natural_ascent(words: [Word], start: Int, end: Int) -> F64 {
+  claim -1e9 <= result <= 1e9
+  claim if 0 <= start < end <= words.size {
+    (every at in start..end { words[at].ascent <= result })
+      and any at in start..end { words[at].ascent == result }
+  }
+
+  if not (0 <= start < end <= words.size) { return 0.0 }
+  if end == start + 1 { return words[start].ascent }
+  max(natural_ascent(words, start, end - 1), words[end - 1].ascent)
+}
+
+// How far the deepest of words[start..end] reaches below the baseline, at scale 1.
+pub spec fn natural_descent(words: [Word], start: Int, end: Int) -> F64 {
+  claim -1e9 <= result <= 1e9
+  claim if 0 <= start < end <= words.size {
+    (every at in start..end { words[at].descent <= result })
+      and any at in start..end { words[at].descent == result }
+  }
+
+  if not (0 <= start < end <= words.size) { return 0.0 }
+  if end == start + 1 { return words[start].descent }
+  max(natural_descent(words, start, end - 1), words[end - 1].descent)
+}
+
+// The scale that takes words[start..end] to the frame's width, or max_scale if that's less.
+pub spec fn line_scale(words: [Word], start: Int, end: Int, frame: Frame, options: Options) -> F64 {
+  claim if 0 <= start < end <= words.size { 1e-40 <= result <= 1e19 }
+
+  full = frame.width / natural_width(words, start, end)
+  if options.max_scale is some(limit) and limit < full { limit } else { full }
+}
+
+// The height of a line that holds words[start..end], from its highest word to its deepest.
+pub spec fn line_height(
+  words: [Word],
+  start: Int,
+  end: Int,
+  frame: Frame,
+  options: Options,
+) -> F64 {
+  claim if 0 <= start < end <= words.size { 0.0 <= result <= 1e29 }
+
+  (natural_ascent(words, start, end) + natural_descent(words, start, end))
+    * line_scale(words, start, end, frame, options)
 }
 
 // A line isn't above max_scale, and never sticks out. It fills the width to within a part in 10^12
@@ -39,14 +90,24 @@ pub spec fn fills_width(
     }
 }
 
-// The line holds at least one word, has the right size, and doesn't end inside a phrase.
+// The line holds at least one word, has the size and the baseline that its words give it, and
+// doesn't end inside a phrase.
 pub spec fn is_sound_line(line: Line, request: Request) -> Bool {
-  natural = natural_width(request.words, line.start, line.end)
-  line.start < line.end <= request.words.size
-    and fills_width(natural, line.scale, line.is_limited, request.frame, request.options)
+  opaque
+
+  Request { words, phrases, frame, options } = request
+  natural = natural_width(words, line.start, line.end)
+  line.start < line.end <= words.size
+    and fills_width(natural, line.scale, line.is_limited, frame, options)
     and line.width == natural * line.scale
-    and line.scale >= request.options.min_scale
-    and every phrase in request.phrases { line.end <= phrase.start or line.end >= phrase.end }
+    and identical(line.scale, line_scale(words, line.start, line.end, frame, options))
+    and line.scale >= options.min_scale
+    and identical(
+      line.baseline,
+      line.top + natural_ascent(words, line.start, line.end) * line.scale,
+    )
+    and identical(line.bottom, line.top + line_height(words, line.start, line.end, frame, options))
+    and every phrase in phrases { line.end <= phrase.start or line.end >= phrase.end }
 }
 
 // The lines hold the first `end` words, once each and in order. They're stacked from 0 down to
@@ -64,6 +125,48 @@ pub spec fn is_block(lines: [Line], end: Int, height: F64, request: Request) -> 
       lines[i].start == lines[i - 1].end
         and lines[i].top == lines[i - 1].bottom + request.options.gap
     }
+}
+
+// Where a word's ink starts and ends, when it's drawn on the line's baseline at the line's scale.
+pub spec fn ink_top(line: Line, word: Word) -> F64 { line.baseline - word.ascent * line.scale }
+
+pub spec fn ink_bottom(line: Line, word: Word) -> F64 { line.baseline + word.descent * line.scale }
+
+// How far rounding may move a line's ink. The baseline counts because it can be far outside the
+// frame, as it is under an apostrophe on a line of its own.
+pub spec fn rounding(line: Line, frame: Frame) -> F64 {
+  1e-12 * (frame.height + line.baseline.abs())
+}
+
+// No word sticks out above or below the frame. This and `is_ink_apart` look only at what a caller
+// draws with, and not at the `top` and `bottom` that a line reports.
+pub spec fn is_ink_inside(lines: [Line], words: [Word], frame: Frame) -> Bool {
+  every line in lines {
+    every at, word in words {
+      if line.start <= at < line.end {
+        ink_top(line, word) + rounding(line, frame) >= 0.0
+          and ink_bottom(line, word) - rounding(line, frame) <= frame.height
+      }
+    }
+  }
+}
+
+// Every word of a line is at least the gap above every word of a later line.
+pub spec fn is_ink_apart(lines: [Line], words: [Word], frame: Frame, gap: F64) -> Bool {
+  every j, lower in lines {
+    every i in 0..j { is_clear_of(lines[i], lower, words, frame, gap) }
+  }
+}
+
+pub spec fn is_clear_of(upper: Line, lower: Line, words: [Word], frame: Frame, gap: F64) -> Bool {
+  every i, above in words {
+    every j, below in words {
+      if upper.start <= i < upper.end and lower.start <= j < lower.end {
+        ink_bottom(upper, above) - rounding(upper, frame) + gap
+          <= ink_top(lower, below) + rounding(lower, frame)
+      }
+    }
+  }
 }
 
 pub spec fn breaks_of(lines: [Line]) -> [Int] { lines.map(line => Int(line.end)) }

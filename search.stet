@@ -7,6 +7,7 @@ import ./beam { Choice }
 import ./drafts { Draft }
 import ./headline { Arrangement }
 import ./outlook { Outlook }
+import ./proofs/blocks
 import ./request { Request }
 import ./rules
 import ./scoring { Targets }
@@ -85,6 +86,10 @@ fn extend(request: Request, targets: Targets, draft: Draft, start: Size, end: Si
   claim result.breaks() == draft.breaks() + [end]
 
   strip = request.strip(start, end) else panic("a chosen line is allowed")
+  spec line = strip.place(draft.height, request.options)
+  prove draft.height >= 0.0
+  prove rules.is_sound_line(line, request)
+  proof blocks.one_more_line(draft.all_lines(), draft.height, line, request)
   draft.followed_by(strip, targets.line_cost(strip, request.frame), request.options)
 }
 

@@ -22,14 +22,16 @@ pub fn fit(words: [Word], start: Size, end: Size, frame: Frame, options: Options
   claim result.start == start and result.end == end
   claim rules.fills_width(natural, result.scale, result.is_limited, frame, options)
   claim result.width == natural * result.scale
-  claim result.height >= 0.0
+  claim identical(result.scale, rules.line_scale(words, start, end, frame, options))
+  claim identical(result.ascent, rules.natural_ascent(words, start, end) * result.scale)
+  claim identical(result.height, rules.line_height(words, start, end, frame, options))
 
   first = words[start]
   var width: F64 = first.width, ascent: F64 = first.ascent, descent: F64 = first.descent
   for at in start + 1..end {
-    invariant width == rules.natural_width(words, start, at)
-    invariant 1e-9 <= width <= 1e30  // A word is too small to change a sum as large as that.
-    invariant first.ascent <= ascent <= 1e9 and first.descent <= descent <= 1e9
+    invariant identical(width, rules.natural_width(words, start, at))
+    invariant identical(ascent, rules.natural_ascent(words, start, at))
+    invariant identical(descent, rules.natural_descent(words, start, at))
 
     width = width + words[at - 1].space + words[at].width
     ascent = max(ascent, words[at].ascent)
@@ -37,7 +39,6 @@ pub fn fit(words: [Word], start: Size, end: Size, frame: Frame, options: Options
   }
 
   (scale, is_limited) = scale_to_fill(width, frame, options)
-  prove ascent + descent >= 0.0
   Strip {
     start,
     end,
@@ -52,7 +53,6 @@ pub fn fit(words: [Word], start: Size, end: Size, frame: Frame, options: Options
 // Returns the scale for a line of this natural width, and whether max_scale stopped it.
 fn scale_to_fill(width: F64, frame: Frame, options: Options) -> (F64, Bool) {
   proved require 1e-9 <= width <= 1e30
-  claim 0.0 < result.0 <= 1e19
   claim rules.fills_width(width, result.0, result.1, frame, options)
 
   scale = frame.width / width
