@@ -6,6 +6,7 @@
 pub module
 
 import ./proofs/ink
+import ./proofs/widths
 import ./request { Request }
 import ./rules
 import ./search
@@ -115,12 +116,21 @@ pub fn arrange(
     every i in 1..result.size { not (result[i].score < result[i - 1].score) }
   }
 
+  claim (fails :phrase_past_end(_)) == any phrase in phrases { phrase.end > words.size }
+  claim if fails :phrase_past_end(phrase) { phrases.has(phrase) and phrase.end > words.size }
+  claim if fails :too_wide(run) {
+    rules.is_first_too_wide(run, asked) and rules.has_no_way(asked)
+  }
+
   if phrases.first_where(phrase => phrase.end > words.size) is some(phrase) {
     fail :phrase_past_end(phrase)
   }
 
   request = Request { words, phrases, frame, options }
-  if request.first_too_wide() is some(run) { fail :too_wide(run) }
+  if request.first_too_wide() is some(run) {
+    proof widths.rules_out_every_way(run, request)
+    fail :too_wide(run)
+  }
 
   var found = search.arrangements(request)
   shortest = found.min_by(each => each.height)?.height else panic("no run is too wide")

@@ -1,25 +1,36 @@
 // What the caller asked for, and which lines that allows.
 
 import ./headline { Frame, Options, Phrase, Word }
+import ./rules
 import ./strips { Strip }
 
 pub data Request { words: [Word], phrases: [Phrase], frame: Frame, options: Options }
 
 // Whether a line may end just before words[at], and another start there.
 pub fn Request.may_break(self, at: Size) -> Bool {
+  claim result == rules.is_between_phrases(self, at)
+
   not @phrases.any(phrase => phrase.start < at < phrase.end)
 }
 
 // Returns the line that holds words[start..end], or none if it would be smaller than min_scale.
 pub fn Request.strip(self, start: Size, end: Size) -> Strip? {
+  require start < end <= @words.size
+  claim (result is not none) == rules.is_large_enough(self, start, end)
+
   strip = strips.fit(@words, start, end, @frame, @options)
   if strip.scale >= @options.min_scale { strip } else { none }
 }
 
 // Returns the first word or phrase that's too wide even for a line of its own.
 pub fn Request.first_too_wide(self) -> Phrase? {
+  claim if result is some(run) { rules.is_first_too_wide(run, self) }
+  claim if result is none { rules.do_runs_fit(self, @words.size) }
+
   var start: Size = 0
-  for end in 1..=@words.size {
+  for end in 1..@words.size + 1 {
+    invariant start == rules.run_start(self, end) and rules.do_runs_fit(self, end - 1)
+
     if not @may_break(end) { continue }
     if @strip(start, end) is none { return Phrase { start, end } }
     start = end

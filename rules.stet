@@ -1,7 +1,7 @@
 // The terms that the package's claims are written in. None of this is compiled, and it calls none
 // of the code that it describes.
 
-import ./headline { Arrangement, Frame, Line, Options, Word }
+import ./headline { Arrangement, Frame, Line, Options, Phrase, Word }
 import ./request { Request }
 
 // The width of words[start..end] at scale 1, with the spaces between them.
@@ -177,4 +177,53 @@ pub spec fn have_different_breaks(arrangements: [Arrangement]) -> Bool {
       breaks_of(arrangements[i].lines) != breaks_of(arrangements[j].lines)
     }
   }
+}
+
+// The lines are a way to set the whole text, if the frame is tall enough.
+pub spec fn is_way(lines: [Line], request: Request) -> Bool {
+  is_block(lines, request.words.size, height_of(lines), request)
+}
+
+pub spec fn height_of(lines: [Line]) -> F64 { lines.last()?.bottom else 0.0 }
+
+// The text can't be set, however tall the frame is.
+pub spec fn has_no_way(request: Request) -> Bool {
+  every lines: List<Line> { not is_way(lines, request) }
+}
+
+// No phrase has words on both sides of this position.
+pub spec fn is_between_phrases(request: Request, at: Int) -> Bool {
+  every phrase in request.phrases { at <= phrase.start or at >= phrase.end }
+}
+
+// A line that held just words[start..end] wouldn't be below min_scale.
+pub spec fn is_large_enough(request: Request, start: Int, end: Int) -> Bool {
+  line_scale(request.words, start, end, request.frame, request.options) >= request.options.min_scale
+}
+
+// The last place before `end` at which a line can start. The words from there to `end` can't be
+// parted.
+pub spec fn run_start(request: Request, end: Int) -> Int {
+  claim result >= 0 and is_between_phrases(request, result)
+  claim if end > 0 { result < end }
+  claim every at in result + 1..end { not is_between_phrases(request, at) }
+
+  if end <= 1 { return 0 }
+  if is_between_phrases(request, end - 1) { end - 1 } else { run_start(request, end - 1) }
+}
+
+// Each word or phrase that ends by `last` is large enough on a line of its own.
+pub spec fn do_runs_fit(request: Request, last: Int) -> Bool {
+  every end in 1..last + 1 {
+    if is_between_phrases(request, end) { is_large_enough(request, run_start(request, end), end) }
+  }
+}
+
+// The run is a whole word or phrase, and the first that's too wide for a line of its own.
+pub spec fn is_first_too_wide(run: Phrase, request: Request) -> Bool {
+  run.start < run.end <= request.words.size
+    and is_between_phrases(request, run.end)
+    and run.start == run_start(request, run.end)
+    and not is_large_enough(request, run.start, run.end)
+    and do_runs_fit(request, run.end - 1)
 }
