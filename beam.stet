@@ -1,8 +1,10 @@
 // Decides which drafts the search goes on with, of all those that end at the same word.
 
 import ./drafts { Draft }
+import ./headline { Count }
 import ./outlook { Outlook }
 import ./request { Request }
+import ./rules
 import ./scoring { Targets }
 
 // Heights that agree to within one such part of the frame differ only by rounding.
@@ -21,31 +23,96 @@ pub fn choose(
   outlook: Outlook,
   drafts_by_end: [List<Draft>],
 ) -> Set<Choice> {
+  proved require drafts_by_end.size <= request.words.size and have_heights(drafts_by_end)
+  claim every choice in result { choice.is_allowed(request, drafts_by_end) }
+
+  // Whatever is left out, one that's kept is no taller.
+  claim every other: Choice {
+    if other.is_allowed(request, drafts_by_end) {
+      any choice in result {
+        choice.height(request, drafts_by_end) <= other.height(request, drafts_by_end)
+      }
+    }
+  }
+
+  candidates = all_candidates(request, targets, outlook, drafts_by_end)
+  var chosen = most_promising(request, candidates.filter(each => each.estimate.is_finite()))
+  spec all = candidates
+  lowest = shortest(request.options.count, candidates)
+  chosen.extend(lowest)
+  prove if all.size > 0 { chosen.has(lowest[0]) }
+  prove if all.size > 0 {
+    every each in all { lowest[0].height(request, drafts_by_end) <= each.height }
+  }
+
+  chosen
+}
+
+// Lists every way to add a line to a draft so that it holds one more word than any so far.
+fn all_candidates(
+  request: Request,
+  targets: Targets,
+  outlook: Outlook,
+  drafts_by_end: [List<Draft>],
+) -> List<Candidate> {
+  proved require drafts_by_end.size <= request.words.size and have_heights(drafts_by_end)
+  claim every each in result { each.is_right(request, drafts_by_end) }
+  claim every choice: Choice {
+    if choice.is_allowed(request, drafts_by_end) {
+      any each in result { each.choice == choice }
+    }
+  }
+
   end = drafts_by_end.size
   var candidates = List<Candidate>()
   for start, drafts in drafts_by_end {
+    invariant every each in candidates { each.is_right(request, drafts_by_end) }
+    invariant every choice: Choice {
+      if choice.is_allowed(request, drafts_by_end) and choice.start < start {
+        any each in candidates { each.choice == choice }
+      }
+    }
+
     strip = request.strip(start, end) else continue
     cost = targets.line_cost(strip, request.frame)
     for index, draft in drafts {
+      invariant every each in candidates { each.is_right(request, drafts_by_end) }
+      invariant every choice: Choice {
+        if choice.is_allowed(request, drafts_by_end)
+            and (choice.start < start or (choice.start == start and choice.index < index)) {
+          any each in candidates { each.choice == choice }
+        }
+      }
+
       height = strip.place(draft.height, request.options).bottom
       estimate = draft.cost + cost + outlook.least_cost(request, end, height)
       candidates.push(Candidate { choice: Choice { start, index }, height, estimate })
     }
   }
 
-  var chosen = most_promising(request, candidates.filter(each => each.estimate.is_finite()))
-  chosen.extend(shortest(request.options.count, candidates))
-  chosen
+  candidates
 }
 
 // Drafts of the same height can be finished in the same ways, so only the best `count` of them can
 // matter. Without that rule, a text whose words are all alike would fill the beam with reorderings
 // of the same lines.
 fn most_promising(request: Request, take candidates: List<Candidate>) -> Set<Choice> {
+  claim every choice in result {
+    any each in old candidates { each.choice == choice }
+  }
+
   Request { frame, options, .. } = request
   var queue = Heap.of(candidates, is_more_promising)
   var chosen = Set<Choice>(), seen_by_height = Map<u64, Int>()
   while chosen.size < max(options.breadth, options.count) {
+    invariant every next in queue.items() {
+      any each in old candidates { each.choice == next.choice }
+    }
+
+    invariant every choice in chosen {
+      any each in old candidates { each.choice == choice }
+    }
+
     next = queue.pop(is_more_promising) else break
     edit seen =
       seen_by_height.get_or_insert((next.height / frame.height * height_parts).round().bits(), 0)
@@ -58,9 +125,32 @@ fn most_promising(request: Request, take candidates: List<Candidate>) -> Set<Cho
 
 // The shortest drafts are kept however poor they look, since the promising ones may all turn out
 // too tall. So if `count` arrangements fit, that many are found.
-fn shortest(count: Int, take candidates: List<Candidate>) -> List<Choice> {
+fn shortest(count: Count, take candidates: List<Candidate>) -> List<Choice> {
+  proved require every each in candidates { each.height >= 0.0 }
+  claim every choice in result {
+    any each in old candidates { each.choice == choice }
+  }
+
+  claim result.size == min(count, old candidates.size)
+  claim if result.size > 0 { is_shortest(result[0], old candidates) }
+
   var queue = Heap.of(candidates, is_shorter), chosen = List<Choice>()
   while chosen.size < count {
+    invariant chosen.size <= count and chosen.size + queue.size == old candidates.size
+    invariant every next in queue.items() {
+      any each in old candidates { each.choice == next.choice }
+    }
+
+    invariant every choice in chosen {
+      any each in old candidates { each.choice == choice }
+    }
+
+    invariant if chosen.is_empty() {
+      is_heap(queue.items(), is_shorter) and is_permutation(queue.items(), old candidates)
+    } else {
+      is_shortest(chosen[0], old candidates)
+    }
+
     next = queue.pop(is_shorter) else break
     chosen.push(next.choice)
   }
@@ -71,3 +161,34 @@ fn shortest(count: Int, take candidates: List<Candidate>) -> List<Choice> {
 fn is_more_promising(a: Candidate, b: Candidate) -> Bool { a.estimate < b.estimate }
 
 fn is_shorter(a: Candidate, b: Candidate) -> Bool { a.height < b.height }
+
+// It names a draft, and the new line is large enough.
+pub spec fn Choice.is_allowed(self, request: Request, drafts_by_end: [List<Draft>]) -> Bool {
+  @start < drafts_by_end.size
+    and @index < drafts_by_end[@start].size
+    and rules.is_large_enough(request, @start, drafts_by_end.size)
+}
+
+// How tall the draft will be with its new line.
+pub spec fn Choice.height(self, request: Request, drafts_by_end: [List<Draft>]) -> F64 {
+  if not @is_allowed(request, drafts_by_end) { return 0.0 }
+  rules.bottom_under(request, drafts_by_end[@start][@index].height, @start, drafts_by_end.size)
+}
+
+spec fn Candidate.is_right(self, request: Request, drafts_by_end: [List<Draft>]) -> Bool {
+  @choice.is_allowed(request, drafts_by_end)
+    and identical(@height, @choice.height(request, drafts_by_end))
+    and @height >= 0.0
+}
+
+spec fn is_shortest(choice: Choice, candidates: [Candidate]) -> Bool {
+  any best in candidates {
+    best.choice == choice and every each in candidates { best.height <= each.height }
+  }
+}
+
+pub spec fn have_heights(drafts_by_end: [List<Draft>]) -> Bool {
+  every drafts in drafts_by_end {
+    every draft in drafts { draft.height >= 0.0 }
+  }
+}

@@ -116,10 +116,17 @@ pub fn arrange(
     every i in 1..result.size { not (result[i].score < result[i - 1].score) }
   }
 
+  // A text is set whenever there's a way to fit it, and a refusal says what's really in the way.
+  claim succeeds
+    == ((every phrase in phrases { phrase.end <= words.size }) and rules.can_fit(asked))
   claim (fails :phrase_past_end(_)) == any phrase in phrases { phrase.end > words.size }
   claim if fails :phrase_past_end(phrase) { phrases.has(phrase) and phrase.end > words.size }
   claim if fails :too_wide(run) {
     rules.is_first_too_wide(run, asked) and rules.has_no_way(asked)
+  }
+
+  claim if fails :too_tall(needed) {
+    needed > frame.height and rules.is_least_height(needed, asked)
   }
 
   if phrases.first_where(phrase => phrase.end > words.size) is some(phrase) {

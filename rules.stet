@@ -186,6 +186,12 @@ pub spec fn is_way(lines: [Line], request: Request) -> Bool {
 
 pub spec fn height_of(lines: [Line]) -> F64 { lines.last()?.bottom else 0.0 }
 
+pub spec fn can_fit(request: Request) -> Bool {
+  any lines: List<Line> {
+    is_way(lines, request) and height_of(lines) <= request.frame.height
+  }
+}
+
 // The text can't be set, however tall the frame is.
 pub spec fn has_no_way(request: Request) -> Bool {
   every lines: List<Line> { not is_way(lines, request) }
@@ -226,4 +232,21 @@ pub spec fn is_first_too_wide(run: Phrase, request: Request) -> Bool {
     and run.start == run_start(request, run.end)
     and not is_large_enough(request, run.start, run.end)
     and do_runs_fit(request, run.end - 1)
+}
+
+// Where a line that holds words[start..end] would end, under lines that reach down to `above`.
+pub spec fn bottom_under(request: Request, above: F64, start: Int, end: Int) -> F64 {
+  claim if above >= 0.0 and 0 <= start < end <= request.words.size { result >= 0.0 }
+
+  Request { words, frame, options, .. } = request
+  (if start == 0 { 0.0 } else { above + options.gap })
+    + line_height(words, start, end, frame, options)
+}
+
+// Some way to set the text is just this tall, and none is shorter.
+pub spec fn is_least_height(height: F64, request: Request) -> Bool {
+  (any lines: List<Line> { is_way(lines, request) and height_of(lines) == height })
+    and every lines: List<Line> {
+      if is_way(lines, request) { height <= height_of(lines) }
+    }
 }

@@ -5,20 +5,29 @@
 
 import ./beam { Choice }
 import ./drafts { Draft }
-import ./headline { Arrangement }
+import ./headline { Arrangement, Line }
 import ./outlook { Outlook }
 import ./proofs/blocks
+import ./proofs/heights
 import ./request { Request }
 import ./rules
 import ./scoring { Targets }
 
 // Returns arrangements of all the words, in no order. Some may be taller than the frame.
 pub fn arrangements(request: Request) -> List<Arrangement> {
+  proved require rules.do_runs_fit(request, request.words.size)
+  proved require rules.is_between_phrases(request, request.words.size)
   claim every each in result {
     rules.is_block(each.lines, request.words.size, each.height, request)
   }
 
   claim rules.have_different_breaks(result)
+  claim result.size >= 1
+  claim every lines: List<Line> {
+    if rules.is_way(lines, request) {
+      any each in result { each.height <= rules.height_of(lines) }
+    }
+  }
 
   Request { words, frame, options, .. } = request
   targets = Targets.new(words, frame, options)
@@ -33,19 +42,61 @@ pub fn arrangements(request: Request) -> List<Arrangement> {
     // Drafts differ either in where their last line starts, or in the lines above it.
     invariant every drafts in drafts_by_end { are_different(drafts) }
 
-    if request.may_break(last_word + 1) {
-      choices = beam.choose(request, targets, outlook, drafts_by_end)
-      drafts_by_end.push(build(request, targets, drafts_by_end, choices))
-    } else {
-      drafts_by_end.push([])
+    // The beam always keeps the shortest draft, and there's one wherever a line can end.
+    invariant every end, drafts in drafts_by_end { heights.has_shortest(drafts, end, request) }
+    invariant every end, drafts in drafts_by_end {
+      if rules.is_between_phrases(request, end) { drafts.size >= 1 }
     }
+
+    invariant drafts_by_end.size == last_word + 1
+
+    drafts_by_end.push(next_drafts(request, targets, outlook, drafts_by_end))
   }
+
+  prove heights.has_shortest(drafts_by_end[words.size], words.size, request)
 
   drafts_by_end[words.size].map(draft => Arrangement {
     lines: draft.line_list(),
     height: draft.height,
     score: draft.cost + scoring.unused_height_cost(draft.height, frame, options),
   })
+}
+
+// Returns the drafts to go on with, of those that hold one more word than any so far.
+fn next_drafts(
+  request: Request,
+  targets: Targets,
+  outlook: Outlook,
+  drafts_by_end: [List<Draft>],
+) -> List<Draft> {
+  spec end = drafts_by_end.size
+
+  proved require 1 <= end <= request.words.size and rules.do_runs_fit(request, request.words.size)
+  proved require every at, drafts in drafts_by_end { are_sound(drafts, at, request) }
+  proved require every drafts in drafts_by_end { are_different(drafts) }
+  proved require every at, drafts in drafts_by_end { heights.has_shortest(drafts, at, request) }
+  proved require every at, drafts in drafts_by_end {
+    if rules.is_between_phrases(request, at) { drafts.size >= 1 }
+  }
+
+  claim are_sound(result, end, request) and are_different(result)
+  claim heights.has_shortest(result, end, request)
+  claim if rules.is_between_phrases(request, end) { result.size >= 1 }
+
+  prove beam.have_heights(drafts_by_end)
+  if not request.may_break(drafts_by_end.size) {
+    proof heights.one_more_word([], drafts_by_end, request)
+    return []
+  }
+
+  choices = beam.choose(request, targets, outlook, drafts_by_end)
+  built = build(request, targets, drafts_by_end, choices)
+  prove heights.keeps_shortest(built, drafts_by_end, request)
+  proof heights.one_more_word(built, drafts_by_end, request)
+
+  // The last word or phrase can always have a line of its own.
+  prove Choice { start: rules.run_start(request, end), index: 0 }.is_allowed(request, drafts_by_end)
+  built
 }
 
 // Builds the chosen drafts, which hold one more word than any so far.
@@ -58,8 +109,15 @@ fn build(
   proved require request.may_break(drafts_by_end.size)
   proved require every end, drafts in drafts_by_end { are_sound(drafts, end, request) }
   proved require every drafts in drafts_by_end { are_different(drafts) }
+  proved require drafts_by_end.size <= request.words.size
+  proved require every choice in choices { choice.is_allowed(request, drafts_by_end) }
   claim are_sound(result, drafts_by_end.size, request)
   claim are_different(result)
+  claim every choice in choices {
+    any draft in result {
+      identical(draft.height, choice.height(request, drafts_by_end))
+    }
+  }
 
   var built = List<Draft>()
   listed = choices.keys()
@@ -70,6 +128,10 @@ fn build(
         and listed[i].index < drafts_by_end[listed[i].start].size
         and built[i].breaks()
           == drafts_by_end[listed[i].start][listed[i].index].breaks() + [drafts_by_end.size]
+    }
+
+    invariant every i in 0..at {
+      identical(built[i].height, listed[i].height(request, drafts_by_end))
     }
 
     draft = drafts_by_end[choice.start][choice.index]
@@ -84,6 +146,7 @@ fn extend(request: Request, targets: Targets, draft: Draft, start: Size, end: Si
   proved require draft.is_sound(start, request) and request.may_break(end)
   claim result.is_sound(end, request)
   claim result.breaks() == draft.breaks() + [end]
+  claim identical(result.height, rules.bottom_under(request, draft.height, start, end))
 
   strip = request.strip(start, end) else panic("a chosen line is allowed")
   spec line = strip.place(draft.height, request.options)

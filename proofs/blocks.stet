@@ -1,4 +1,4 @@
-// Shows how a block grows by a line.
+// Shows how a block grows or shrinks by a line.
 
 import ../headline { Line }
 import ../request { Request }
@@ -11,4 +11,39 @@ pub proof fn one_more_line(lines: [Line], height: F64, line: Line, request: Requ
 
   prove (line.start == 0) == lines.is_empty()
   prove 0.0 <= height <= line.top <= line.bottom
+}
+
+pub proof fn one_less_line(lines: [Line], end: Int, height: F64, request: Request) {
+  require rules.is_block(lines, end, height, request), lines.size > 0
+
+  spec above = lines[..lines.size - 1]
+  spec last = lines[lines.size - 1]
+  claim rules.is_block(above, last.start, rules.height_of(above), request)
+  claim last.start < end <= request.words.size and rules.is_between_phrases(request, end)
+  claim rules.is_large_enough(request, last.start, end)
+  claim height == rules.bottom_under(request, rules.height_of(above), last.start, end)
+
+  prove rules.is_sound_line(last, request)
+  spec top = if last.start == 0 { 0.0 } else { rules.height_of(above) + request.options.gap }
+  spec tall = rules.line_height(request.words, last.start, end, request.frame, request.options)
+  if lines.size > 1 {
+    lines_descend(lines, end, height, request, lines.size - 2)
+    prove rules.is_sound_line(lines[lines.size - 2], request) and last.start > 0
+    prove every line in above { line.bottom <= rules.height_of(above) }
+  }
+
+  prove last.top == top and top >= 0.0
+  prove last.top + tall == top + tall
+}
+
+pub proof fn lines_descend(lines: [Line], end: Int, height: F64, request: Request, j: Int) {
+  require rules.is_block(lines, end, height, request), 0 <= j < lines.size
+  decreases j
+  claim every i in 0..j { lines[i].bottom + request.options.gap <= lines[j].top }
+  claim every i in 0..j + 1 { lines[i].bottom <= lines[j].bottom }
+
+  if j > 0 {
+    lines_descend(lines, end, height, request, j - 1)
+    prove lines[j - 1].top <= lines[j - 1].bottom <= lines[j].top
+  }
 }

@@ -1,5 +1,6 @@
 // Shows that if a block's lines fit the frame, then so does their words' ink.
 
+import ./blocks
 import ../headline { Frame, Line, Word }
 import ../request { Request }
 import ../rules { ink_bottom, ink_top, rounding }
@@ -16,7 +17,7 @@ pub proof fn stays_in_place(lines: [Line], height: F64, request: Request) {
   prove every j in 0..lines.size {
     every i in 0..j { lines[i].bottom + request.options.gap <= lines[j].top }
   } by {
-    lines_descend(lines, height, request, j)
+    blocks.lines_descend(lines, request.words.size, height, request, j)
   }
 
   prove every j, lower in lines {
@@ -41,17 +42,6 @@ proof fn lines_are_clear(upper: Line, lower: Line, request: Request) {
   require holds_its_ink(upper, request), holds_its_ink(lower, request)
   require upper.bottom + request.options.gap <= lower.top
   claim rules.is_clear_of(upper, lower, request.words, request.frame, request.options.gap)
-}
-
-proof fn lines_descend(lines: [Line], height: F64, request: Request, j: Int) {
-  require rules.is_block(lines, request.words.size, height, request), 0 <= j < lines.size
-  decreases j
-  claim every i in 0..j { lines[i].bottom + request.options.gap <= lines[j].top }
-
-  if j > 0 {
-    lines_descend(lines, height, request, j - 1)
-    prove lines[j - 1].top <= lines[j - 1].bottom <= lines[j].top
-  }
 }
 
 proof fn line_holds_its_ink(line: Line, request: Request) {
