@@ -23,6 +23,7 @@ pub fn choose(
   outlook: Outlook,
   drafts_by_end: [List<Draft>],
 ) -> Set<Choice> {
+  proved require targets.word_count() == outlook.word_count() == request.words.size
   proved require drafts_by_end.size <= request.words.size and have_heights(drafts_by_end)
   claim every choice in result { choice.is_allowed(request, drafts_by_end) }
 
@@ -55,6 +56,7 @@ fn all_candidates(
   outlook: Outlook,
   drafts_by_end: [List<Draft>],
 ) -> List<Candidate> {
+  proved require targets.word_count() == outlook.word_count() == request.words.size
   proved require drafts_by_end.size <= request.words.size and have_heights(drafts_by_end)
   claim every each in result { each.is_right(request, drafts_by_end) }
   claim every choice: Choice {
@@ -112,6 +114,9 @@ fn most_promising(request: Request, take candidates: List<Candidate>) -> Set<Cho
     invariant every choice in chosen {
       any each in old candidates { each.choice == choice }
     }
+
+    invariant every _, seen in seen_by_height { 0 <= seen <= old candidates.size - queue.size }
+    invariant queue.size <= old candidates.size
 
     next = queue.pop(is_more_promising) else break
     edit seen =

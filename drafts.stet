@@ -26,16 +26,17 @@ pub fn Draft.followed_by(self, strip: Strip, cost: F64, options: Options) -> Dra
 pub fn Draft.line_list(self) -> List<Line> {
   claim identical(result, @all_lines())
 
-  listed(@lines)
-}
+  var last_first = List<Line>(), rest = @lines
+  while rest is :more(above, last) {
+    invariant identical(sequence(rest) + last_first.reversed(), @all_lines())
+    decreases sequence(rest).size
 
-fn listed(lines: Lines) -> List<Line> {
-  claim identical(result, sequence(lines))
+    last_first.push(last)
+    rest = above
+  }
 
-  :more(above, last) = lines else return []
-  var list = listed(above)
-  list.push(last)
-  list
+  last_first.reverse()
+  last_first
 }
 
 pub spec fn Draft.all_lines(self) -> [Line] { sequence(@lines) }

@@ -91,6 +91,8 @@ pub fn arrange(
 ) -> List<Arrangement> fails Problem {
   spec asked = Request { words, phrases, frame, options }
 
+  claim never panics
+  claim terminates
   claim if succeeds {
     every each in result {
       rules.is_block(each.lines, words.size, each.height, asked) and each.height <= frame.height

@@ -14,8 +14,12 @@ type Target { log_scale: F64, share: F64, width: F64 }
 
 pub type Targets { by_word: List<Target> }
 
+pub spec fn Targets.word_count(self) -> Int { @by_word.size }
+
 // Ideally the words' scales are in proportion to their weights, and together they cover the frame.
 pub fn Targets.new(words: [Word], frame: Frame, options: Options) -> Targets {
+  claim result.word_count() == words.size
+
   base = base_scale(words, frame, options)
   total_weight = words.sum(word => F64(word.weight))
   Targets {
@@ -46,6 +50,8 @@ fn base_scale(words: [Word], frame: Frame, options: Options) -> F64 {
 // So does a word that's too large, by how much of the frame it covers.
 // A limited line also costs the share of the width that it leaves empty.
 pub fn Targets.line_cost(self, strip: Strip, frame: Frame) -> F64 {
+  proved require strip.start <= strip.end <= @word_count()
+
   log_scale = strip.scale.ln()
   emphasis = @by_word[strip.start..strip.end].sum(target => {
     error = log_scale - target.log_scale

@@ -71,6 +71,7 @@ fn next_drafts(
 ) -> List<Draft> {
   spec end = drafts_by_end.size
 
+  proved require targets.word_count() == outlook.word_count() == request.words.size
   proved require 1 <= end <= request.words.size and rules.do_runs_fit(request, request.words.size)
   proved require every at, drafts in drafts_by_end { are_sound(drafts, at, request) }
   proved require every drafts in drafts_by_end { are_different(drafts) }
@@ -109,7 +110,7 @@ fn build(
   proved require request.may_break(drafts_by_end.size)
   proved require every end, drafts in drafts_by_end { are_sound(drafts, end, request) }
   proved require every drafts in drafts_by_end { are_different(drafts) }
-  proved require drafts_by_end.size <= request.words.size
+  proved require drafts_by_end.size <= request.words.size == targets.word_count()
   proved require every choice in choices { choice.is_allowed(request, drafts_by_end) }
   claim are_sound(result, drafts_by_end.size, request)
   claim are_different(result)
@@ -144,6 +145,8 @@ fn build(
 // Adds words[start..end] to the draft as a new line.
 fn extend(request: Request, targets: Targets, draft: Draft, start: Size, end: Size) -> Draft {
   proved require draft.is_sound(start, request) and request.may_break(end)
+  proved require start < end <= request.words.size == targets.word_count()
+  proved require rules.is_large_enough(request, start, end)
   claim result.is_sound(end, request)
   claim result.breaks() == draft.breaks() + [end]
   claim identical(result.height, rules.bottom_under(request, draft.height, start, end))
