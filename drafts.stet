@@ -10,12 +10,14 @@ type Lines = empty | more(Frozen<Lines>, Line)
 
 // The cost is the sum of the lines' costs.
 pub type Draft { lines: Frozen<Lines>, pub readonly height: F64, pub readonly cost: F64 }
+  claim @cost >= 0.0
 
 pub fn Draft.empty() -> Draft {
   Draft { lines: Frozen.of(Lines.empty), height: 0.0, cost: 0.0 }
 }
 
 pub fn Draft.followed_by(self, strip: Strip, cost: F64, options: Options) -> Draft {
+  proved require cost >= 0.0
   claim identical(result.all_lines(), @all_lines() + [strip.place(@height, options)])
   claim identical(result.height, strip.place(@height, options).bottom)
 

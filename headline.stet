@@ -9,6 +9,7 @@ import ./proofs/ink
 import ./proofs/widths
 import ./request { Request }
 import ./rules
+import ./scoring
 import ./search
 
 // These ranges keep out NaN and infinity, and numbers that would overflow when they're multiplied.
@@ -91,7 +92,7 @@ pub fn arrange(
 ) -> List<Arrangement> fails Problem {
   spec asked = Request { words, phrases, frame, options }
 
-  claim never panics
+  claim never panics except [scoring.log_of]
   claim terminates
   claim if succeeds {
     every each in result {
@@ -115,7 +116,8 @@ pub fn arrange(
 
   claim if succeeds { 1 <= result.size <= options.count }
   claim if succeeds {
-    every i in 1..result.size { not (result[i].score < result[i - 1].score) }
+    (every each in result { each.score >= 0.0 })
+      and every i in 1..result.size { result[i - 1].score <= result[i].score }
   }
 
   // A text is set whenever there's a way to fit it, and a refusal says what's really in the way.

@@ -20,7 +20,6 @@ pub spec fn Outlook.word_count(self) -> Int { @least_costs.size - 1 }
 pub fn Outlook.new(request: Request, targets: Targets) -> Outlook {
   proved require targets.word_count() == request.words.size
   claim result.word_count() == request.words.size
-  claim never panics
 
   Request { words, frame, options, .. } = request
   var least_costs = List.filled(words.size, List.filled(bands + 1, F64.infinity()))
@@ -52,7 +51,6 @@ pub fn Outlook.new(request: Request, targets: Targets) -> Outlook {
 // add to its score. That's infinite if the other words can't fit under it.
 pub fn Outlook.least_cost(self, request: Request, start: Size, height: F64) -> F64 {
   proved require start <= @word_count() and height >= 0.0
-  claim never panics
 
   Request { frame, options, .. } = request
   if height > frame.height { return F64.infinity() }

@@ -1,7 +1,7 @@
 // Says how far an arrangement is from what the caller asked for. Its score is the sum of its lines'
 // costs and of the cost of the height that it leaves unused, and lower is better.
 
-import ./headline { Frame, Options, Word }
+import ./headline { Frame, Options, Positive, Word }
 import ./strips { Strip }
 
 // How much a word that's too large counts for, if it covers the whole frame. Without this, the
@@ -10,9 +10,13 @@ const upstaging_weight = 2.0
 
 // A word's ideal size, its share of all the weight, and its width at scale 1. Sizes are compared by
 // their logarithms, so that half the size is as bad as twice the size.
-type Target { log_scale: F64, share: F64, width: F64 }
+type Target { log_scale: LogScale, share: F64, width: Positive }
+
+// This holds the logarithm of any positive, finite F64.
+type LogScale = F64 where -1000.0 <= it <= 1000.0
 
 pub type Targets { by_word: List<Target> }
+  claim every target in @by_word { 0.0 <= target.share <= 1e19 }
 
 pub spec fn Targets.word_count(self) -> Int { @by_word.size }
 
@@ -22,13 +26,20 @@ pub fn Targets.new(words: [Word], frame: Frame, options: Options) -> Targets {
 
   base = base_scale(words, frame, options)
   total_weight = words.sum(word => F64(word.weight))
+  prove if words.size > 0 { 1e-9 <= total_weight <= 1e30 }
   Targets {
     by_word: words.map(word => Target {
-      log_scale: (base * word.weight).ln(),
+      log_scale: log_of(base * word.weight),
       share: word.weight / total_weight,
       width: word.width,
     }),
   }
+}
+
+// The ranges on a request's numbers keep every scale positive and finite. The prover can't follow
+// `ln`, so this is checked, and the proof that a score is a number starts from here.
+pub fn log_of(scale: F64) -> LogScale {
+  LogScale.of(scale.ln()) else panic("a scale is positive and finite")
 }
 
 // Returns the ideal scale of a word of weight 1. At scale s, a word and the gap under it cover
@@ -51,18 +62,32 @@ fn base_scale(words: [Word], frame: Frame, options: Options) -> F64 {
 // A limited line also costs the share of the width that it leaves empty.
 pub fn Targets.line_cost(self, strip: Strip, frame: Frame) -> F64 {
   proved require strip.start <= strip.end <= @word_count()
+  proved require strip.is_in_range(frame)
+  claim result >= 0.0
 
-  log_scale = strip.scale.ln()
-  emphasis = @by_word[strip.start..strip.end].sum(target => {
-    error = log_scale - target.log_scale
-    covered = target.width * strip.scale * strip.height / (frame.width * frame.height)
-    importance = if error > 0.0 { target.share + upstaging_weight * covered } else { target.share }
-    importance * error * error
-  })
+  log_scale = log_of(strip.scale)
+  var emphasis = 0.0
+  for target in @by_word[strip.start..strip.end] {
+    invariant emphasis >= 0.0
+
+    emphasis += target.cost(strip, log_scale, frame)
+  }
 
   if strip.is_limited { emphasis + (1.0 - strip.width / frame.width) } else { emphasis }
 }
 
+fn Target.cost(self, strip: Strip, log_scale: LogScale, frame: Frame) -> F64 {
+  proved require strip.is_in_range(frame) and 0.0 <= @share <= 1e19
+  claim result >= 0.0
+
+  error = log_scale - @log_scale
+  covered = @width * strip.scale * strip.height / (frame.width * frame.height)
+  importance = if error > 0.0 { @share + upstaging_weight * covered } else { @share }
+  importance * error * error
+}
+
 pub fn unused_height_cost(height: F64, frame: Frame, options: Options) -> F64 {
+  claim if 0.0 <= height <= frame.height { result >= 0.0 }
+
   options.height_weight * (1.0 - height / frame.height)
 }

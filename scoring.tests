@@ -44,3 +44,8 @@ test "a word that's too large also costs by how much of the frame it covers" {
   cost = Targets.new(words, frame, Options {}).line_cost(double_size, frame)
   expect cost.is_near((0.25 + 2.0 * 0.4) * F64(2).ln().powi(2), 1e-12)
 }
+
+test "every positive, finite number has a logarithm that's in range" {
+  expect log_of(F64(0).nextafter(1.0)).is_near(-744.44, 0.01)
+  expect log_of(F64.max_value()).is_near(709.78, 0.01)
+}

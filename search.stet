@@ -22,6 +22,10 @@ pub fn arrangements(request: Request) -> List<Arrangement> {
   }
 
   claim rules.have_different_breaks(result)
+  claim every each in result {
+    if each.height <= request.frame.height { each.score >= 0.0 }
+  }
+
   claim result.size >= 1
   claim every lines: List<Line> {
     if rules.is_way(lines, request) {

@@ -14,6 +14,12 @@ pub data Strip {
   is_limited: Bool,
 }
 
+pub spec fn Strip.is_in_range(self, frame: Frame) -> Bool {
+  1e-40 <= @scale <= 1e19
+    and 0.0 <= @height <= 1e29
+    and if @is_limited { 0.0 <= @width <= frame.width }
+}
+
 // Scales words[start..end] to the frame's width, or as near to it as max_scale allows.
 pub fn fit(words: [Word], start: Size, end: Size, frame: Frame, options: Options) -> Strip {
   require start < end <= words.size
@@ -22,6 +28,7 @@ pub fn fit(words: [Word], start: Size, end: Size, frame: Frame, options: Options
   claim result.start == start and result.end == end
   claim rules.fills_width(natural, result.scale, result.is_limited, frame, options)
   claim result.width == natural * result.scale
+  claim result.is_in_range(frame)
   claim identical(result.scale, rules.line_scale(words, start, end, frame, options))
   claim identical(result.ascent, rules.natural_ascent(words, start, end) * result.scale)
   claim identical(result.height, rules.line_height(words, start, end, frame, options))
@@ -53,6 +60,7 @@ pub fn fit(words: [Word], start: Size, end: Size, frame: Frame, options: Options
 // Returns the scale for a line of this natural width, and whether max_scale stopped it.
 fn scale_to_fill(width: F64, frame: Frame, options: Options) -> (F64, Bool) {
   proved require 1e-9 <= width <= 1e30
+  claim if result.1 { 0.0 <= width * result.0 <= frame.width }
   claim rules.fills_width(width, result.0, result.1, frame, options)
 
   scale = frame.width / width

@@ -62,3 +62,34 @@ test "a long text fits in just the height that a refusal names, and in no less" 
 
   panic("the text can't fit in a height of 1")
 }
+
+// Returns a word for each corner of the ranges, including ink that's far from its baseline.
+fn extreme_words() -> List<Word> {
+  var words = List<Word>()
+  for (ascent, descent) in [(1e-9, 0.0), (1e9, 1e9), (1e9, -1e9 + 2e-7), (-1e9 + 2e-7, 1e9)] {
+    for (width, space) in [(1e-9, 0.0), (1e-9, 1e9), (1e9, 0.0), (1e9, 1e9)] {
+      for weight in [1e-9, 1e9] { words.push(Word { width, space, ascent, descent, weight }) }
+    }
+  }
+
+  words
+}
+
+// A logarithm that isn't finite is the one panic that the proofs leave open.
+test "the rules hold at every corner of the ranges" {
+  frame = Frame { width: each(1e-9, 1e9), height: each(1e-9, 1e9) }
+  limits: List<headline.Positive?> = [none, 1e-9, 1e9]
+  options = Options { gap: each(0.0, 1e9), max_scale: each(limits), height_weight: 1e9 }
+  extremes = extreme_words()
+  for at, word in extremes {
+    texts: List<List<Word>> = [[word], [word, word], [word, extremes[extremes.size - 1 - at], word]]
+    for words in texts {
+      found = headline.arrange(words, frame, options) catch :too_tall(needed) {
+        expect needed > frame.height and needed.is_finite()
+        continue
+      }
+
+      expect_rules(found, words, frame, options, [])
+    }
+  }
+}
