@@ -38,14 +38,7 @@ pub fn choose(
 
   candidates = all_candidates(request, targets, outlook, drafts_by_end)
   var chosen = most_promising(request, candidates.filter(each => each.estimate.is_finite()))
-  spec all = candidates
-  lowest = shortest(request.options.count, candidates)
-  chosen.extend(lowest)
-  prove if all.size > 0 { chosen.has(lowest[0]) }
-  prove if all.size > 0 {
-    every each in all { lowest[0].height(request, drafts_by_end) <= each.height }
-  }
-
+  chosen.extend(shortest(request.options.count, candidates))
   chosen
 }
 
@@ -142,13 +135,6 @@ fn shortest(count: Count, take candidates: List<Candidate>) -> List<Choice> {
   var queue = Heap.of(candidates, is_shorter), chosen = List<Choice>()
   while chosen.size < count {
     invariant chosen.size <= count and chosen.size + queue.size == old candidates.size
-    invariant every next in queue.items() {
-      any each in old candidates { each.choice == next.choice }
-    }
-
-    invariant every choice in chosen {
-      any each in old candidates { each.choice == choice }
-    }
 
     invariant if chosen.is_empty() {
       is_heap(queue.items(), is_shorter) and is_permutation(queue.items(), old candidates)

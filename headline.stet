@@ -181,9 +181,6 @@ pub fn Line.word_lefts(self, words: [Word]) -> List<F64> {
   var lefts = List<F64>(), left = 0.0
   for at in @start..@end {
     invariant identical(left, rules.natural_left(words, @start, at)) and lefts.size == at - @start
-    invariant every done in @start..at {
-      identical(lefts[done - @start], rules.natural_left(words, @start, done) * @scale)
-    }
 
     lefts.push(left * @scale)
     left = left + words[at].width + words[at].space

@@ -29,6 +29,7 @@ pub fn Request.first_too_wide(self) -> Phrase? {
 
   var start: Size = 0
   for end in 1..@words.size + 1 {
+    // The run that's being read began at `start`, and all the runs before it fit.
     invariant start == rules.run_start(self, end) and rules.do_runs_fit(self, end - 1)
 
     if not @may_break(end) { continue }

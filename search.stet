@@ -46,8 +46,10 @@ pub fn arrangements(request: Request) -> List<Arrangement> {
     // Drafts differ either in where their last line starts, or in the lines above it.
     invariant every drafts in drafts_by_end { are_different(drafts) }
 
-    // The beam always keeps the shortest draft, and there's one wherever a line can end.
+    // The beam always keeps the shortest draft.
     invariant every end, drafts in drafts_by_end { heights.has_shortest(drafts, end, request) }
+
+    // There's a draft wherever a line can end, so there's one of the whole text.
     invariant every end, drafts in drafts_by_end {
       if rules.is_between_phrases(request, end) { drafts.size >= 1 }
     }
@@ -88,7 +90,6 @@ fn next_drafts(
   claim heights.has_shortest(result, end, request)
   claim if rules.is_between_phrases(request, end) { result.size >= 1 }
 
-  prove beam.have_heights(drafts_by_end)
   if not request.may_break(drafts_by_end.size) {
     proof heights.one_more_word([], drafts_by_end, request)
     return []
@@ -96,6 +97,8 @@ fn next_drafts(
 
   choices = beam.choose(request, targets, outlook, drafts_by_end)
   built = build(request, targets, drafts_by_end, choices)
+
+  // The shortest way to set these words adds a line to the shortest way to set fewer.
   prove heights.keeps_shortest(built, drafts_by_end, request)
   proof heights.one_more_word(built, drafts_by_end, request)
 

@@ -23,16 +23,11 @@ pub proof fn one_less_line(lines: [Line], end: Int, height: F64, request: Reques
   claim rules.is_large_enough(request, last.start, end)
   claim height == rules.bottom_under(request, rules.height_of(above), last.start, end)
 
-  prove rules.is_sound_line(last, request)
+  if lines.size > 1 { lines_descend(lines, end, height, request, lines.size - 2) }
+
+  // The two tops are equal, but may be zeros of different signs.
   spec top = if last.start == 0 { 0.0 } else { rules.height_of(above) + request.options.gap }
   spec tall = rules.line_height(request.words, last.start, end, request.frame, request.options)
-  if lines.size > 1 {
-    lines_descend(lines, end, height, request, lines.size - 2)
-    prove rules.is_sound_line(lines[lines.size - 2], request) and last.start > 0
-    prove every line in above { line.bottom <= rules.height_of(above) }
-  }
-
-  prove last.top == top and top >= 0.0
   prove last.top + tall == top + tall
 }
 

@@ -24,9 +24,7 @@ proof fn no_line_reaches(run: Phrase, lines: [Line], at: Int, request: Request) 
   prove rules.is_sound_line(line, request) and line.start <= run.start
   if line.end > run.start {
     prove rules.is_between_phrases(request, line.end)
-    prove line.end >= run.end
     more_words_are_wider(request.words, line.start, run.start, run.end, line.end)
-    prove rules.is_large_enough(request, line.start, line.end)
     wider_is_smaller(request, line.start, run.start, run.end, line.end)
   }
 }
@@ -43,9 +41,6 @@ proof fn wider_is_smaller(
     <= natural_width(request.words, start, end)
   require rules.is_large_enough(request, start, end)
   claim rules.is_large_enough(request, inner_start, inner_end)
-
-  prove request.frame.width / natural_width(request.words, start, end)
-    <= request.frame.width / natural_width(request.words, inner_start, inner_end)
 }
 
 proof fn more_words_are_wider(
