@@ -9,9 +9,10 @@
 1. Every line fills the frame's width, unless its size limit stops it, and then it's marked. No line sticks out.
 2. All my words are there, once each and in order.
 3. A phrase that I protect is never broken.
-4. No arrangement is taller than the frame, and its lines don't overlap.
-5. No two arrangements have the same breaks, and the better one comes first.
-6. I'm only told that my text doesn't fit if there's no way to fit it.
+4. No arrangement is taller than the frame. The words themselves stay inside it, and one line's words don't overlap another's.
+5. No two arrangements have the same breaks, every score is a number, and the better one comes first.
+6. I'm only told that my text doesn't fit if there's no way to fit it, and what I'm told is true.
+7. Any request that I can make gets an answer or a refusal, and never a panic.
 
 ## Other rules
 - Phrases that share a word are kept on one line together. A phrase of one word or none changes nothing.
@@ -19,4 +20,6 @@
 - A line that reaches the full width exactly at `max_scale` isn't marked.
 - The space after a line's last word doesn't count toward its width. A word's width is taken as given, so its side bearings do.
 - A word has to have some width and some height, but its ascent or its descent may be negative.
+- If several things are wrong, `phrase_past_end` comes before `too_wide`, and that before `too_tall`.
+- The height that `too_tall` names can be above 1e9, which no `Frame` can be.
 - The same request always gets the same answer, but arrangements with equal scores come in no promised order.

@@ -69,14 +69,29 @@ Ideally the words' scales would be in proportion to their weights, and just cove
 At the default breadth, a text of up to 10 words gets the best arrangements there are, apart from rounding. A longer one may not, though in trials on random texts of up to 50 words, a much broader search never found a better first choice. It's meant for short texts: 12 words take under a millisecond, 100 take about 25 ms, and 1,000 take 6 s and 90 MB. A `count` above `breadth` broadens the search to match.
 
 ## What's proved
+The claims are on `arrange`, `breaks` and `word_lefts` in headline.stet, and in proved.stet. rules.stet defines their terms, and proofs/ has the lemmas. They're about floating-point arithmetic as it runs, rounding included.
+
 Of every arrangement that `arrange` returns:
-- Each line fills the width, to within a part in 10^12, unless it's marked. A marked line is at `max_scale`, and could otherwise be larger. No line sticks out by more than that rounding, and each is within the limits on its scale.
+- Each line fills the width, to within a part in 10^12, unless it's marked. A marked line is at `max_scale`, and could otherwise be larger. No line sticks out by more than that rounding, and each is within the limits on its scale. `word_lefts` starts each word after the widths and spaces before it.
 - Every word is there, once and in order, and no protected phrase is broken.
-- The lines follow one another down from 0, with the gap between them, and none has its bottom below the frame's.
-- No other has the same breaks, and none has a lower score than the one before it. There are from 1 to `count` of them.
+- The lines follow one another down from 0, with the gap between them, and none has its bottom below the frame's. A line's baseline and bottom are where its highest and deepest words put them.
+- Drawn on its line's baseline at its line's scale, no word reaches above or below the frame, and each is at least the gap above every word of a later line. For each line, that allows for rounding of 10^-12 times the sum of the frame's height and the baseline's distance from 0.
+- No other has the same `breaks()`. Its score is never NaN or negative, and is no lower than the one before it. There are from 1 to `count` of them.
+
+Of its refusals, at any `breadth` and for a text of any length:
+- A text is set whenever there's a way to fit it, unless a phrase runs past the last word. A way fits if its height, as the package adds it up, is at most the frame's.
+- You get `phrase_past_end` exactly when a phrase does that, and it names such a phrase.
+- `too_wide` names the first word or phrase that's too wide, and then no frame of that width would do, however tall.
+- `too_tall` names the least height that would do. The text is set in any frame of that width that's at least that high, and in none that's lower.
+
+`arrange` always ends. Unless memory runs out, it can only panic in one place.
+
+**That place is checked at run time.** The prover can't follow `ln`, so each logarithm in a score is checked to be finite, on every call. The proof that a score isn't NaN starts from that check. That the check never fails is only tested, at the corners of the numbers' ranges and on generated ones. The rules on `Word`, `Phrase`, `Frame` and `Options` are checked when you make one, and `word_lefts` checks that it's given enough words.
 
 These are only tested, mostly against a model that tries every set of breaks:
-- That a text is only refused if it can't fit, what the refusal says, and that you get `count` arrangements if that many fit.
-- That a line's top, baseline and bottom match its words' ascent and descent, and where `word_lefts` puts the words.
-- That scores follow the formula above, and that the search finds the best.
-- That `arrange` doesn't panic. Some of its indexes are checked at run time.
+- That scores are finite and follow the formula above.
+- That the search finds the best for up to 10 words, that its estimates are never too high, and that a larger `count` broadens it.
+- That you get `count` arrangements if that many fit. It's only proved that you get one.
+- The defaults, the wording of each refusal, and the demo.
+
+The times and memory above, and the trials on longer texts, were measured by hand, and no test checks them.
