@@ -46,6 +46,11 @@ pub fn fit(words: [Word], start: Size, end: Size, frame: Frame, options: Options
   }
 
   (scale, is_limited) = scale_to_fill(width, frame, options)
+
+  // These let the prover use the ranges that rules.stet claims, which is much quicker.
+  prove identical(scale, rules.line_scale(words, start, end, frame, options))
+  prove identical((ascent + descent) * scale, rules.line_height(words, start, end, frame, options))
+  prove 1e-40 <= scale <= 1e19 and 0.0 <= (ascent + descent) * scale <= 1e29
   Strip {
     start,
     end,
