@@ -1,4 +1,5 @@
 import headline { Frame, Line, Options, Phrase, Problem, Word }
+import tasks
 import ./helpers { broken, measured }
 
 fn best(text: Str, frame: Frame, options: Options = Options {}) -> Text {
@@ -58,6 +59,16 @@ test "there are as many arrangements as were asked for, unless there aren't that
   expect headline.arrange(measured("A B C"), frame, Options { count: 2 }).size == 2
   all = headline.arrange(measured("A B C"), frame, Options { count: Int.max_value() })
   expect all.map(each => each.breaks()).sorted() == [[1, 2, 3], [1, 3], [2, 3], [3]]
+}
+
+// There are 2^29 ways to break this text. One line is 1 high, and any two are at least 4.
+test "asking for every arrangement of a long text is cheap if few of them fit" {
+  words = measured("A ".repeat(30))
+  options = Options { count: Int.max_value() }
+  tasks.isolated(limits: tasks.Limits { memory: 16 << 20 }, () => {
+    expect headline.arrange(words, Frame { width: 59.0, height: 2.0 }, options).size == 1
+    expect headline.arrange(words, Frame { width: 59.0, height: 0.5 }, options) fails :too_tall(_)
+  })
 }
 
 test "a frame that's too low is refused, with the height that would do" {
