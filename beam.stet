@@ -37,8 +37,18 @@ pub fn choose(
   }
 
   candidates = all_candidates(request, targets, outlook, drafts_by_end)
-  var chosen = most_promising(request, candidates.filter(each => each.estimate.is_finite()))
-  chosen.extend(shortest(request.options.count, candidates))
+  hopeful = candidates.filter(each => each.estimate.is_finite())
+  prove every each in hopeful { each.is_right(request, drafts_by_end) }
+  var chosen = most_promising(request, hopeful)
+  prove every choice in chosen { choice.is_allowed(request, drafts_by_end) }
+
+  // The shortest are kept however poor they look, since the promising ones may all turn out too
+  // tall. So if `count` arrangements fit, that many are found.
+  chosen.extend(shortest(request.options.count, hopeful))
+  prove every choice in chosen { choice.is_allowed(request, drafts_by_end) }
+
+  // Even if none can fit, the very shortest is kept, to find the height that `too_tall` names.
+  chosen.extend(shortest(1, candidates))
   chosen
 }
 
@@ -121,8 +131,7 @@ fn most_promising(request: Request, take candidates: List<Candidate>) -> Set<Cho
   chosen
 }
 
-// The shortest drafts are kept however poor they look, since the promising ones may all turn out
-// too tall. So if `count` arrangements fit, that many are found.
+// Returns up to `count` of the candidates, shortest first.
 fn shortest(count: Count, take candidates: List<Candidate>) -> List<Choice> {
   proved require every each in candidates { each.height >= 0.0 }
   claim every choice in result {
