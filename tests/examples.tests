@@ -126,6 +126,22 @@ test "no line is smaller than min_scale, even if that makes the text too tall" {
     and needed == 52.5
 }
 
+// 0.7 * 30 is 21, but 21 / 0.7 rounds to just over 30.
+test "a line that fills the width exactly at max_scale isn't marked" {
+  words = [Word { width: 0.7, space: 0.0, ascent: 1.0, descent: 0.0 }]
+  block =
+    headline.arrange(words, Frame { width: 21.0, height: 30.0 }, Options { max_scale: 30.0 })[0]
+  expect block.lines.map(line => (line.scale, line.width, line.is_limited)) == [(30.0, 21.0, false)]
+}
+
+// 1.1 * 30 is 33, but 33 / 1.1 rounds to just under 30.
+test "a line that fills the width exactly at min_scale is set" {
+  words = [Word { width: 1.1, space: 0.0, ascent: 1.0, descent: 0.0 }]
+  block =
+    headline.arrange(words, Frame { width: 33.0, height: 30.0 }, Options { min_scale: 30.0 })[0]
+  expect block.lines.map(line => (line.scale, line.width, line.is_limited)) == [(30.0, 33.0, false)]
+}
+
 test "a word or a phrase that's too wide at min_scale is named" {
   words = measured("A LONG WAIT")
   frame = Frame { width: 8.0, height: 100.0 }
