@@ -129,6 +129,7 @@ pub fn arrange(
     rules.is_first_too_wide(run, asked) and rules.has_no_way(asked)
   }
 
+  claim if fails :too_wide(run) { rules.sticks_out(asked, run.start, run.end) }
   claim if fails :too_tall(needed) {
     needed > frame.height and rules.is_least_height(needed, asked)
   }

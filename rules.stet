@@ -72,7 +72,7 @@ pub spec fn line_height(
 }
 
 // A line isn't above max_scale, and never sticks out. It fills the width to within a part in 10^12
-// unless it's marked, and it's only marked if it's at max_scale and could otherwise be larger.
+// unless it's marked, and it's only marked if it's at max_scale and that leaves it short.
 pub spec fn fills_width(
   natural: F64,
   scale: F64,
@@ -84,7 +84,8 @@ pub spec fn fills_width(
   (if options.max_scale is some(limit) { scale <= limit })
     and overhang <= 1e-12 * frame.width
     and if is_limited {
-      options.max_scale is some(limit) and scale == limit and limit < frame.width / natural
+      (options.max_scale is some(limit) and scale == limit and limit < frame.width / natural)
+        and natural * scale < frame.width
     } else {
       -overhang <= 1e-12 * frame.width
     }
@@ -204,7 +205,15 @@ pub spec fn is_between_phrases(request: Request, at: Int) -> Bool {
 
 // A line that held just words[start..end] wouldn't be below min_scale.
 pub spec fn is_large_enough(request: Request, start: Int, end: Int) -> Bool {
+  // This only rules out a line that would really stick out at min_scale.
+  claim if 0 <= start < end <= request.words.size and not result { sticks_out(request, start, end) }
+
   line_scale(request.words, start, end, request.frame, request.options) >= request.options.min_scale
+}
+
+// At min_scale, words[start..end] are wider than the frame.
+pub spec fn sticks_out(request: Request, start: Int, end: Int) -> Bool {
+  natural_width(request.words, start, end) * request.options.min_scale > request.frame.width
 }
 
 // The last place before `end` at which a line can start. The words from there to `end` can't be
