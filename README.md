@@ -72,14 +72,14 @@ At the default breadth, a text of up to 10 words gets the best arrangements ther
 The claims are on `arrange`, `breaks` and `word_lefts` in headline.stet, and in proved.stet. rules.stet defines their terms, and proofs/ has the lemmas. They're about floating-point arithmetic as it runs, rounding included.
 
 Of every arrangement that `arrange` returns:
-- Each line fills the width, to within a part in 10^12, unless it's marked. A marked line is at `max_scale`, and could otherwise be larger. No line sticks out by more than that rounding, and each is within the limits on its scale. `word_lefts` starts each word after the widths and spaces before it.
+- Each line fills the width, to within a part in 10^12, unless it's marked. A marked line is at `max_scale`, and is narrower than the frame. No line sticks out by more than that rounding, and each is within the limits on its scale. `word_lefts` starts each word after the widths and spaces before it.
 - Every word is there, once and in order, and no protected phrase is broken.
 - The lines follow one another down from 0, with the gap between them, and none has its bottom below the frame's. A line's baseline and bottom are where its highest and deepest words put them.
 - Drawn on its line's baseline at its line's scale, no word reaches above or below the frame, and each is at least the gap above every word of a later line. For each line, that allows for rounding of 10^-12 times the sum of the frame's height and the baseline's distance from 0.
 - No other has the same `breaks()`. Its score is never NaN or negative, and is no lower than the one before it. There are from 1 to `count` of them.
 
 Of its refusals, at any `breadth` and for a text of any length:
-- A text is set whenever there's a way to fit it, unless a phrase runs past the last word. A way fits if its height, as the package adds it up, is at most the frame's.
+- A text is set whenever there's a way to fit it, unless a phrase runs past the last word. A way fits if its height, as the package adds it up, is at most the frame's. `min_scale` only rules out a line that would be wider than the frame at that scale.
 - You get `phrase_past_end` exactly when a phrase does that, and it names such a phrase.
 - `too_wide` names the first word or phrase that's too wide, and then no frame of that width would do, however tall.
 - `too_tall` names the least height that would do. The text is set in any frame of that width that's at least that high, and in none that's lower.

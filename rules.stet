@@ -49,12 +49,19 @@ pub spec fn natural_descent(words: [Word], start: Int, end: Int) -> F64 {
   max(natural_descent(words, start, end - 1), words[end - 1].descent)
 }
 
-// The scale that takes words[start..end] to the frame's width, or max_scale if that's less.
+// The scale that takes words[start..end] to the frame's width, or max_scale if that's less. If
+// they fit at min_scale, it's at least that, however the division rounds.
 pub spec fn line_scale(words: [Word], start: Int, end: Int, frame: Frame, options: Options) -> F64 {
   claim if 0 <= start < end <= words.size { 1e-40 <= result <= 1e19 }
 
-  full = frame.width / natural_width(words, start, end)
-  if options.max_scale is some(limit) and limit < full { limit } else { full }
+  natural = natural_width(words, start, end)
+  full = frame.width / natural
+  if options.max_scale is some(limit) and limit < full { return limit }
+  if full < options.min_scale and natural * options.min_scale <= frame.width {
+    options.min_scale
+  } else {
+    full
+  }
 }
 
 // The height of a line that holds words[start..end], from its highest word to its deepest.

@@ -70,9 +70,13 @@ fn scale_to_fill(width: F64, frame: Frame, options: Options) -> (F64, Bool) {
 
   scale = frame.width / width
   prove (width * scale - frame.width).abs() <= 1e-13 * frame.width
+
+  // The division can round to just past a limit at which the line fills the width exactly.
   if options.max_scale is some(limit) and limit < scale {
     prove width * limit - frame.width <= 1e-12 * frame.width
-    (limit, true)
+    (limit, width * limit < frame.width)
+  } else if scale < options.min_scale and width * options.min_scale <= frame.width {
+    (options.min_scale, false)
   } else {
     (scale, false)
   }

@@ -41,6 +41,12 @@ proof fn wider_is_smaller(
     <= natural_width(request.words, start, end)
   require rules.is_large_enough(request, start, end)
   claim rules.is_large_enough(request, inner_start, inner_end)
+
+  // A line can be large enough by the quotient or by the product, and rounding keeps both in order.
+  spec inner = natural_width(request.words, inner_start, inner_end)
+  spec outer = natural_width(request.words, start, end)
+  prove request.frame.width / outer <= request.frame.width / inner
+  prove inner * request.options.min_scale <= outer * request.options.min_scale
 }
 
 proof fn more_words_are_wider(

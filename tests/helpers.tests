@@ -54,7 +54,7 @@ fn expect_width(line: headline.Line, words: [Word], frame: Frame, options: Optio
   expect (right / line.width).is_near(1.0, 1e-12)
   expect options.min_scale <= line.scale <= (options.max_scale else F64.max_value())
   if line.is_limited {
-    expect options.max_scale == line.scale and line.width <= frame.width
+    expect options.max_scale == line.scale and line.width < frame.width
   } else {
     expect (right / frame.width).is_near(1.0, 1e-12)
   }
