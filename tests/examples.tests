@@ -54,6 +54,14 @@ test "a greater height weight gives up emphasis for a fuller frame" {
   expect best(text, frame, Options { height_weight: 100.0 }) == "WORK* / HARD* / PLAY / NICE"
 }
 
+test "the space after the last word doesn't change which arrangement is best" {
+  text = "WE ALL LOVE** NEW YORK"
+  var words = measured(text)
+  words[4] = Word { ..words[4], space: each(0.0, 1.0) }
+  block = headline.arrange(words, Frame { width: 90.0, height: 100.0 })[0]
+  expect broken(text, block) == "WE ALL / LOVE** / NEW / YORK"
+}
+
 test "there are as many arrangements as were asked for, unless there aren't that many" {
   frame = Frame { width: 10.0, height: 100.0 }
   expect headline.arrange(measured("A B C"), frame, Options { count: 2 }).size == 2
