@@ -232,3 +232,15 @@ test "a count above the breadth gets what a search of that breadth would" (
   matched = Options { ..options, breadth: options.count }
   expect narrow == (headline.arrange(words, frame, matched, phrases) catch _ { [] })
 }
+
+test "the space after the last word changes nothing" (
+  text: Sketches,
+  settings: Settings,
+  space: headline.Distance,
+) {
+  Case { words, phrases, frame, options } = case_of(text, settings)
+  var respaced = copy words
+  respaced[words.size - 1] = Word { ..words[words.size - 1], space }
+  found = headline.arrange(words, frame, options, phrases) catch _ { [] }
+  expect found == (headline.arrange(respaced, frame, options, phrases) catch _ { [] })
+}
