@@ -18,7 +18,7 @@
 - Phrases that share a word are kept on one line together. A phrase of one word or none changes nothing.
 - A text with no words has one arrangement, with no lines and a height of 0.
 - A line that reaches the full width exactly at `max_scale` isn't marked, and one that does so at `min_scale` is allowed. That goes by its width times the scale in floating point, where 1.1 × 30 is 33 but 1.1 × 50 is just over 55.
-- The space after a line's last word doesn't count toward its width. A word's width is taken as given, so its side bearings do.
+- The space after a line's last word doesn't count toward its width, and the space after the text's last word changes nothing at all. A word's width is taken as given, so its side bearings do.
 - A word has to have some width and some height, but its ascent or its descent may be negative.
 - If several things are wrong, `phrase_past_end` comes before `too_wide`, and that before `too_tall`.
 - The height that `too_tall` names can be above 1e9, which no `Frame` can be.

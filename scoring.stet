@@ -46,8 +46,10 @@ pub fn log_of(scale: F64) -> LogScale {
 // (s * width) * (s * height + gap), so this solves a quadratic.
 fn base_scale(words: [Word], frame: Frame, options: Options) -> F64 {
   var word_area = 0.0, gap_area = 0.0
-  for word in words {
-    width = (word.width + word.space) * word.weight
+  for at, word in words {
+    // The last word ends a line in every arrangement, so its space never covers anything.
+    space = if at == words.size - 1 { 0.0 } else { word.space }
+    width = (word.width + space) * word.weight
     word_area += width * (word.ascent + word.descent) * word.weight
     gap_area += width * options.gap
   }

@@ -51,10 +51,11 @@ fn case_of(sketches: [Sketch], settings: Settings) -> Case {
 
 // Finds by bisection the scale for a weight of 1 at which the words would cover the frame.
 fn Case.base_scale(self) -> F64 {
-  var low = 0.0, high = 1e4
+  var drawn = copy @words, low = 0.0, high = 1e4
+  drawn[drawn.size - 1].space = 0.0
   for _ in 0..100 {
     middle = (low + high) / 2.0
-    area = @words.sum(word => {
+    area = drawn.sum(word => {
       scale = middle * word.weight
       (word.width + word.space) * scale * ((word.ascent + word.descent) * scale + @options.gap)
     })
