@@ -69,6 +69,16 @@ test "there are as many arrangements as were asked for, unless there aren't that
   expect all.map(each => each.breaks()).sorted() == [[1, 2, 3], [1, 3], [2, 3], [3]]
 }
 
+// Other breaks give lines of the same heights in another order, whose sum rounds to just too much.
+test "asking for one arrangement gets the first of five, in a frame that it fills exactly" {
+  words = [(2.9, 2.0), (2.9, 1.0), (3.5, 1.0), (2.9, 2.0), (2.9, 2.0), (3.5, 3.0)].map(
+    ((width, weight)) => Word { width, space: 0.3, ascent: 0.7, descent: 0.0, weight }
+  )
+  frame = Frame { width: 400.0, height: 294.2444082583127 }
+  block = headline.arrange(words, frame, Options { gap: 10.0, count: each(5, 1) })[0]
+  expect block.breaks() == [2, 4, 5, 6] and block.height == frame.height
+}
+
 // There are 2^29 ways to break this text. One line is 1 high, and any two are at least 4.
 test "asking for every arrangement of a long text is cheap if few of them fit" {
   words = measured("A ".repeat(30))
