@@ -1,0 +1,41 @@
+// Cuts the frame to just the height of an arrangement, so that rounding decides what fits. The
+// model can't be used for that, since it adds heights up in its own order.
+
+import headline { Frame, Options, Word }
+
+// With few widths, many arrangements have the same lines in another order.
+type Small = Int where 0 <= it <= 2
+type Sketch { width: Small, weight: Small }
+type Sketches = List<Sketch> where 4 <= it.size <= 6
+
+fn words_of(text: [Sketch]) -> List<Word> {
+  text.map(sketch => Word {
+    width: 2.3 + 0.6 * F64(sketch.width),
+    space: 0.3,
+    ascent: 0.7,
+    descent: 0.0,
+    weight: F64(1 + sketch.weight),
+  })
+}
+
+// Returns the height of every way to break the words.
+fn all_heights(words: [Word], options: Options) -> List<F64> {
+  tall = Frame { width: 400.0, height: 1e5 }
+  all = headline.arrange(words, tall, Options { ..options, count: Int.max_value() })
+  expect all.size == 1 << (words.size - 1)
+  all.map(each => each.height)
+}
+
+test "a short text gets the best that fits, however few are asked for" (text: Sketches) {
+  words = words_of(text)
+  options = Options { gap: 10.0, count: Int.max_value() }
+  heights = all_heights(words, options)
+  for height in heights {
+    frame = Frame { width: 400.0, height }
+    all = headline.arrange(words, frame, options)
+    expect all.size == heights.count(each => each <= height)
+
+    first = headline.arrange(words, frame, Options { ..options, count: 1 })[0]
+    expect first.score.is_near(all[0].score, 1e-9)
+  }
+}
