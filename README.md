@@ -66,7 +66,7 @@ Ideally the words' scales would be in proportion to their weights, and just cove
 - For each limited line, the share of the width that it leaves empty.
 - The share of the frame's height that's left unused, times `height_weight`.
 
-At the default breadth, a text of up to 10 words gets the best arrangements there are, apart from rounding. A longer one may not, though in trials on random texts of up to 50 words, a much broader search never found a better first choice. It's meant for short texts: 12 words take under a millisecond, 100 take about 25 ms, and 1,000 take 6 s and 90 MB. A `count` above `breadth` broadens the search to match, but it only follows arrangements that fit or very nearly do. So a huge `count` is cheap if few fit, and runs out of memory if millions do.
+At the default breadth, a text of up to 10 words gets the arrangements with the best scores of all that fit. A longer one may not, though in trials on random texts of up to 50 words, a much broader search never found a better first choice. It's meant for short texts: 12 words take under a millisecond, 100 take about 25 ms, and 1,000 take 6 s and 90 MB. A `count` above `breadth` broadens the search to match, but it only follows arrangements that fit or very nearly do. So a huge `count` is cheap if few fit, and runs out of memory if millions do.
 
 ## What's proved
 The claims are on `arrange`, `breaks` and `word_lefts` in headline.stet, and in proved.stet. rules.stet defines their terms, and proofs/ has the lemmas. They're about floating-point arithmetic as it runs, rounding included.

@@ -107,9 +107,14 @@ fn most_promising(request: Request, take candidates: List<Candidate>) -> Set<Cho
   }
 
   Request { frame, options, .. } = request
+  breadth = max(options.breadth, options.count)
+
+  // Rounding can decide which of two such drafts fits, so the rule only applies when room is short.
+  if candidates.size <= breadth { return Set.of(candidates.map(each => each.choice)) }
+
   var queue = Heap.of(candidates, is_more_promising)
   var chosen = Set<Choice>(), seen_by_height = Map<u64, Int>()
-  while chosen.size < max(options.breadth, options.count) {
+  while chosen.size < breadth {
     invariant every next in queue.items() {
       any each in old candidates { each.choice == next.choice }
     }

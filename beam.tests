@@ -19,11 +19,13 @@ test "the beam is as broad as the larger of breadth and count" {
   expect kept(Options { breadth: 1, count: 3 }, figures) == [1, 2, 3]
 }
 
-test "of drafts whose heights differ only by rounding, just the best `count` are kept" {
+test "of drafts whose heights differ only by rounding, a full beam keeps the best `count`" {
   figures = [(50.0, 3.0), (F64(50).nextafter(0.0), 1.0), (F64(50).nextafter(99.0), 2.0), (9.0, 4.0)]
-  expect kept(Options { count: 2 }, figures) == [1, 2, 3]
+  expect kept(Options { breadth: 3, count: 2 }, figures) == [1, 2, 3]
+  expect kept(Options { breadth: 4, count: 2 }, figures) == [0, 1, 2, 3]
 }
 
 test "drafts whose heights differ by two parts in 10^12 of the frame don't displace each other" {
-  expect kept(Options { count: 1 }, [(50.0, 1.0), (50.0 + 2e-10, 2.0)]) == [0, 1]
+  figures = [(50.0, 1.0), (50.0 + 2e-10, 2.0), (9.0, 3.0)]
+  expect kept(Options { breadth: 2, count: 1 }, figures) == [0, 1]
 }
