@@ -81,6 +81,14 @@ test "a draft has an estimate if the last word just fits under it, and none if i
   expect outlook.least_cost(request, 2, F64(3).nextafter(4.0)) == F64.infinity()
 }
 
+test "a draft whose height is lost in rounding has an estimate if the last word fills the frame" {
+  words = List.filled(2, Word { width: 1.0, space: 0.0, ascent: 1.0, descent: 0.0 })
+  frame = Frame { width: 1.0, height: 1.0 }
+  request = Request { words, phrases: [], frame, options: Options {} }
+  outlook = Outlook.new(request, Targets.new(words, frame, Options {}))
+  expect outlook.least_cost(request, 1, 1e-18).is_finite()
+}
+
 // The last word takes exactly half of the bands, and the room that's left is a hair less than half.
 test "a draft has an estimate if the last word only fits because the heights' sum is rounded" {
   words = List.filled(2, Word { width: 1.0, space: 0.0, ascent: 1.0, descent: 0.0 })

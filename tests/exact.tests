@@ -39,3 +39,24 @@ test "a short text gets the best that fits, however few are asked for" (text: Sk
     expect first.score.is_near(all[0].score, 1e-9)
   }
 }
+
+// The last word is too wide to share a line, and the others are so flat that the outlook can't tell
+// which drafts leave room for it. So the promising ones, which are the tallest, all come to
+// nothing.
+test "the narrowest search finds as many as were asked for, if just that many fit" {
+  var words = [1.0, 1.13, 1.29, 1.47, 1.71, 1.93].map(width => Word {
+    width,
+    space: 0.1,
+    ascent: 1e-5,
+    descent: 0.0,
+  })
+
+  words.push(Word { width: 100.0, space: 0.0, ascent: 100.0, descent: 0.0 })
+  options = Options { count: Int.max_value(), min_scale: 4.0, height_weight: 1e9 }
+  all = headline.arrange(words, Frame { width: 400.0, height: 1e5 }, options)
+  expect all.size == 32
+
+  count = each(1, 2, 5, 20)
+  frame = Frame { width: 400.0, height: all.map(each => each.height).sorted()[count - 1] }
+  expect headline.arrange(words, frame, Options { ..options, count, breadth: 1 }).size == count
+}

@@ -69,6 +69,11 @@ test "there are as many arrangements as were asked for, unless there aren't that
   expect all.map(each => each.breaks()).sorted() == [[1, 2, 3], [1, 3], [2, 3], [3]]
 }
 
+test "a count far above the breadth gets every arrangement" {
+  frame = Frame { width: 1.0, height: 100.0 }
+  expect headline.arrange(measured("A ".repeat(12)), frame, Options { count: 5000 }).size == 2048
+}
+
 // Other breaks give lines of the same heights in another order, whose sum rounds to just too much.
 test "asking for one arrangement gets the first of five, in a frame that it fills exactly" {
   words = [(2.9, 2.0), (2.9, 1.0), (3.5, 1.0), (2.9, 2.0), (2.9, 2.0), (3.5, 3.0)].map(
