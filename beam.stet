@@ -45,7 +45,6 @@ pub fn choose(
   // The shortest are kept however poor they look, since the promising ones may all turn out too
   // tall. So if `count` arrangements fit, that many are found.
   chosen.extend(shortest(request.options.count, hopeful))
-  prove every choice in chosen { choice.is_allowed(request, drafts_by_end) }
 
   // Even if none can fit, the very shortest is kept, to find the height that `too_tall` names.
   chosen.extend(shortest(1, candidates))

@@ -100,6 +100,8 @@ fn next_drafts(
 
   // The shortest way to set these words adds a line to the shortest way to set fewer.
   prove heights.keeps_shortest(built, drafts_by_end, request)
+
+  // So one of the new drafts is as short as any way to set these words.
   proof heights.one_more_word(built, drafts_by_end, request)
 
   // The last word or phrase can always have a line of its own.

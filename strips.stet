@@ -50,6 +50,8 @@ pub fn fit(words: [Word], start: Size, end: Size, frame: Frame, options: Options
   // These let the prover use the ranges that rules.stet claims, which is much quicker.
   prove identical(scale, rules.line_scale(words, start, end, frame, options))
   prove identical((ascent + descent) * scale, rules.line_height(words, start, end, frame, options))
+
+  // These are the ranges that scoring relies on.
   prove 1e-40 <= scale <= 1e19 and 0.0 <= (ascent + descent) * scale <= 1e29
   Strip {
     start,
