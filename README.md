@@ -50,13 +50,13 @@ Measure every word at the same font size, in the frame's unit. For the tightest 
 | `height_weight` | 2 | Raise it, to 20 say, to come nearer the frame's height at the cost of emphasis. |
 | `breadth` | 256 | How many unfinished arrangements the search follows at once. |
 
-Numbers have ranged types, such as `Positive` (1e-9 to 1e9), and making a `Word`, a `Phrase`, a `Frame` or `Options` that breaks its rule panics. So check a number from outside first, as in `headline.Positive.of(width)`, which returns none if it's out of range.
+Numbers have ranged types, such as `Positive` (1e-9 to 1e9), and making a `Word`, a `Phrase`, a `Frame` or `Options` that breaks its rule panics. So check a number from outside first, as in `headline.Positive.of(width)`, which returns none if it's out of range. Three rules are about more than one number: a word's `ascent + descent` is at least 1e-9, so it can't be blank; a phrase's `start` is at most its `end`; and `min_scale` is at most `max_scale`.
 
 ## What comes out
 An `Arrangement` has its `lines`, its `height`, a `score` and `breaks()`. A `Line` has its range of words, `scale`, `width`, `top`, `baseline`, `bottom` and `is_limited`, and `word_lefts(words)` gives each word's x. The block starts at (0, 0), and y grows downward. It's up to you where to put a limited line, or a block that's shorter than the frame.
 
 `arrange` returns at least one arrangement, or fails with one of these:
-- `too_tall(needed)`: nothing fits, and `needed` is the least height that would do.
+- `too_tall(needed)`: nothing fits, and `needed` is the least height that would do. It can be above 1e9, so check it with `Positive.of` before you make a `Frame` of it.
 - `too_wide(run)`: that word or phrase is wider than the frame at `min_scale`.
 - `phrase_past_end(phrase)`: the phrase runs past the last word.
 
@@ -66,7 +66,9 @@ Ideally the words' scales would be in proportion to their weights, and just cove
 - For each limited line, the share of the width that it leaves empty.
 - The share of the frame's height that's left unused, times `height_weight`.
 
-At the default breadth, a text of up to 10 words gets the arrangements with the best scores of all that fit. A longer one may not, though in trials on random texts of up to 50 words, a much broader search never found a better first choice. It's meant for short texts: 12 words take under a millisecond, 100 take about 25 ms, and 1,000 take 6 s and 90 MB. A `count` above `breadth` broadens the search to match, but it only follows arrangements that fit or very nearly do. So a huge `count` is cheap if few fit, and runs out of memory if millions do.
+At the default breadth, a text of up to 10 words gets the arrangements with the best scores of all that fit. A longer one may not. In trials on random texts of up to 50 words, a much broader search never found a better first choice at the default `height_weight`. At a `height_weight` of 20, it did for a few texts of 35 or 50 words and a third of those of 100, and at 1,000 it did for most texts of 35 words or more. So raise `breadth` along with it.
+
+It's meant for short texts: 12 words take under a millisecond, 100 take about 25 ms, and 1,000 take 6 s and 90 MB. A `count` above `breadth` broadens the search to match, but it only follows arrangements that fit or very nearly do. So a huge `count` is cheap if there are few of those, and runs out of memory if there are millions.
 
 ## What's proved
 The claims are on `arrange`, `breaks` and `word_lefts` in headline.stet, and in proved.stet. rules.stet defines their terms, and proofs/ has the lemmas. They're about floating-point arithmetic as it runs, rounding included.
@@ -94,4 +96,4 @@ These are only tested, mostly against a model that tries every set of breaks:
 - That you get `count` arrangements if that many fit. It's only proved that you get one.
 - The defaults, the wording of each refusal, and the demo.
 
-The times and memory above, and the trials on longer texts, were measured by hand, and no test checks them.
+The times and memory of long texts, and the trials on longer texts, were measured by hand, and no test checks them.
