@@ -29,6 +29,8 @@ pub data Word {
   descent: Offset,
   // How large the word should be beside the others: 3 asks for three times the size of a 1.
   weight: Positive = 1.0,
+  // The word's line stops growing at this scale, as it does at the block's max_scale.
+  max_scale: Positive? = none,
 } where ascent + descent >= 1e-9
 
 // Keeps words[start..end] on one line. Phrases that share a word all end up on the same line.
@@ -60,7 +62,7 @@ pub data Line {
   top: F64,
   baseline: F64,
   bottom: F64,
-  // The line is at max_scale, which leaves it short of the frame's width.
+  // The line is at the block's max_scale or a word's, which leaves it short of the frame's width.
   is_limited: Bool,
 }
 
@@ -70,6 +72,7 @@ pub data Arrangement { lines: List<Line>, height: F64, score: F64 }
 pub type Problem =
   | too_tall(F64)  // It holds the least height of a frame that the text would fit in.
   | too_wide(Phrase)  // These words can't be parted, and are wider than the frame at min_scale.
+  | limit_too_small(Size)  // The word at this position has a max_scale that's below min_scale.
   | phrase_past_end(Phrase)  // The phrase goes on past the text's last word.
 
 Problem is Shown {
@@ -77,13 +80,14 @@ Problem is Shown {
     match self {
       :too_tall(needed) => "the text needs a frame that's at least {needed} high"
       :too_wide(run) => "words {run.start}..{run.end} are wider than the frame at min_scale"
+      :limit_too_small(at) => "the max_scale of word {at} is below min_scale"
       :phrase_past_end(phrase) => "the phrase {phrase.start}..{phrase.end} runs past the last word"
     }
   }
 }
 
 // Returns ways to set the words as a solid block in the frame, best first. There's at least one.
-// It only fails with `too_tall` or `too_wide` if there's no way at all.
+// It only fails with `too_tall`, `too_wide` or `limit_too_small` if there's no way at all.
 pub fn arrange(
   words: [Word],
   frame: Frame,
@@ -107,6 +111,10 @@ pub fn arrange(
     }
   }
 
+  claim if succeeds {
+    every each in result { rules.keeps_own_limits(each.lines, words) }
+  }
+
   claim if succeeds { rules.have_different_breaks(result) }
   claim if succeeds {
     every i in 0..result.size {
@@ -125,6 +133,15 @@ pub fn arrange(
     == ((every phrase in phrases { phrase.end <= words.size }) and rules.can_fit(asked))
   claim (fails :phrase_past_end(_)) == any phrase in phrases { phrase.end > words.size }
   claim if fails :phrase_past_end(phrase) { phrases.has(phrase) and phrase.end > words.size }
+  claim (fails :limit_too_small(_))
+    == ((every phrase in phrases { phrase.end <= words.size })
+      and not rules.are_limits_usable(words, options))
+  claim if fails :limit_too_small(at) {
+    at < words.size
+      and rules.is_limit_too_small(words[at], options)
+      and every i in 0..at { not rules.is_limit_too_small(words[i], options) }
+  }
+
   claim if fails :too_wide(run) {
     rules.is_first_too_wide(run, asked) and rules.has_no_way(asked)
   }
@@ -139,6 +156,7 @@ pub fn arrange(
   }
 
   request = Request { words, phrases, frame, options }
+  if request.first_limit_too_small() is some(at) { fail :limit_too_small(at) }
   if request.first_too_wide() is some(run) {
     proof widths.rules_out_every_way(run, request)
     fail :too_wide(run)

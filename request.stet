@@ -22,6 +22,11 @@ pub fn Request.strip(self, start: Size, end: Size) -> Strip? {
   if strip.scale >= @options.min_scale { strip } else { none }
 }
 
+// Returns the position of the first word whose own limit is below min_scale.
+pub fn Request.first_limit_too_small(self) -> Size? {
+  @words.find_where(word => word.max_scale is some(limit) and limit < @options.min_scale)
+}
+
 // Returns the first word or phrase that's too wide even for a line of its own.
 pub fn Request.first_too_wide(self) -> Phrase? {
   claim if result is some(run) { rules.is_first_too_wide(run, self) }

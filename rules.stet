@@ -1,7 +1,7 @@
 // The terms that the package's claims are written in. None of this is compiled, and it calls none
 // of the code that it describes.
 
-import ./headline { Arrangement, Frame, Line, Options, Phrase, Word }
+import ./headline { Arrangement, Frame, Line, Options, Phrase, Positive, Word }
 import ./request { Request }
 
 // The width of words[start..end] at scale 1, with the spaces between them.
@@ -49,14 +49,53 @@ pub spec fn natural_descent(words: [Word], start: Int, end: Int) -> F64 {
   max(natural_descent(words, start, end - 1), words[end - 1].descent)
 }
 
-// The scale that takes words[start..end] to the frame's width, or max_scale if that's less. If
+// The size limit of a line that holds words[start..end]: the least of the block's and its words'.
+pub spec fn line_limit(words: [Word], start: Int, end: Int, options: Options) -> Positive? {
+  claim if options.max_scale is some(block) { result is some(limit) and limit <= block }
+  claim if 0 <= start <= end <= words.size {
+    every at in start..end {
+      if words[at].max_scale is some(own) { result is some(limit) and limit <= own }
+    }
+  }
+
+  claim if 0 <= start <= end <= words.size {
+    result == options.max_scale or any at in start..end { result == words[at].max_scale }
+  }
+
+  if not (0 <= start < end <= words.size) { return options.max_scale }
+  before = line_limit(words, start, end - 1, options)
+  if words[end - 1].max_scale is some(own) and own < (before else F64.infinity()) {
+    own
+  } else {
+    before
+  }
+}
+
+pub spec fn is_limit_too_small(word: Word, options: Options) -> Bool {
+  word.max_scale is some(own) and own < options.min_scale
+}
+
+pub spec fn are_limits_usable(words: [Word], options: Options) -> Bool {
+  every word in words { not is_limit_too_small(word, options) }
+}
+
+// No word is set larger than its own limit.
+pub spec fn keeps_own_limits(lines: [Line], words: [Word]) -> Bool {
+  every line in lines {
+    every at, word in words {
+      if line.start <= at < line.end and word.max_scale is some(own) { line.scale <= own }
+    }
+  }
+}
+
+// The scale that takes words[start..end] to the frame's width, or their limit if that's less. If
 // they fit at min_scale, it's at least that, however the division rounds.
 pub spec fn line_scale(words: [Word], start: Int, end: Int, frame: Frame, options: Options) -> F64 {
   claim if 0 <= start < end <= words.size { 1e-40 <= result <= 1e19 }
 
   natural = natural_width(words, start, end)
   full = frame.width / natural
-  if options.max_scale is some(limit) and limit < full { return limit }
+  if line_limit(words, start, end, options) is some(limit) and limit < full { return limit }
   if full < options.min_scale and natural * options.min_scale <= frame.width {
     options.min_scale
   } else {
@@ -78,20 +117,20 @@ pub spec fn line_height(
     * line_scale(words, start, end, frame, options)
 }
 
-// A line isn't above max_scale, and never sticks out. It fills the width to within a part in 10^12
-// unless it's marked, and it's only marked if it's at max_scale and that leaves it short.
+// A line isn't above its limit, and never sticks out. It fills the width to within a part in 10^12
+// unless it's marked, and it's only marked if it's at its limit and that leaves it short.
 pub spec fn fills_width(
   natural: F64,
   scale: F64,
   is_limited: Bool,
+  size_limit: Positive?,
   frame: Frame,
-  options: Options,
 ) -> Bool {
   overhang = natural * scale - frame.width
-  (if options.max_scale is some(limit) { scale <= limit })
+  (if size_limit is some(limit) { scale <= limit })
     and overhang <= 1e-12 * frame.width
     and if is_limited {
-      (options.max_scale is some(limit) and scale == limit and limit < frame.width / natural)
+      (size_limit is some(limit) and scale == limit and limit < frame.width / natural)
         and natural * scale < frame.width
     } else {
       -overhang <= 1e-12 * frame.width
@@ -105,8 +144,9 @@ pub spec fn is_sound_line(line: Line, request: Request) -> Bool {
 
   Request { words, phrases, frame, options } = request
   natural = natural_width(words, line.start, line.end)
+  limit = line_limit(words, line.start, line.end, options)
   line.start < line.end <= words.size
-    and fills_width(natural, line.scale, line.is_limited, frame, options)
+    and fills_width(natural, line.scale, line.is_limited, limit, frame)
     and line.width == natural * line.scale
     and identical(line.scale, line_scale(words, line.start, line.end, frame, options))
     and line.scale >= options.min_scale
@@ -213,7 +253,9 @@ pub spec fn is_between_phrases(request: Request, at: Int) -> Bool {
 // A line that held just words[start..end] wouldn't be below min_scale.
 pub spec fn is_large_enough(request: Request, start: Int, end: Int) -> Bool {
   // This only rules out a line that would really stick out at min_scale.
-  claim if 0 <= start < end <= request.words.size and not result { sticks_out(request, start, end) }
+  claim if 0 <= start < end <= request.words.size and not result {
+    if are_limits_usable(request.words, request.options) { sticks_out(request, start, end) }
+  }
 
   line_scale(request.words, start, end, request.frame, request.options) >= request.options.min_scale
 }

@@ -1,6 +1,6 @@
 // Scales a run of words to the frame's width, and stacks such runs into a block.
 
-import ./headline { Frame, Line, Options, Word }
+import ./headline { Frame, Line, Options, Positive, Word }
 import ./rules
 
 // A line that has its size, but has no place in a block yet. Its lengths are already scaled.
@@ -20,13 +20,17 @@ pub spec fn Strip.is_in_range(self, frame: Frame) -> Bool {
     and if @is_limited { 0.0 <= @width <= frame.width }
 }
 
-// Scales words[start..end] to the frame's width, or as near to it as max_scale allows.
+// Scales words[start..end] to the frame's width, or as near to it as their size limit allows.
 pub fn fit(words: [Word], start: Size, end: Size, frame: Frame, options: Options) -> Strip {
   require start < end <= words.size
 
   spec natural = rules.natural_width(words, start, end)
+  spec size_limit = rules.line_limit(words, start, end, options)
   claim result.start == start and result.end == end
-  claim rules.fills_width(natural, result.scale, result.is_limited, frame, options)
+  claim if rules.are_limits_usable(words, options) {
+    rules.fills_width(natural, result.scale, result.is_limited, size_limit, frame)
+  }
+
   claim result.width == natural * result.scale
   claim result.is_in_range(frame)
   claim identical(result.scale, rules.line_scale(words, start, end, frame, options))
@@ -35,17 +39,20 @@ pub fn fit(words: [Word], start: Size, end: Size, frame: Frame, options: Options
 
   first = words[start]
   var width: F64 = first.width, ascent: F64 = first.ascent, descent: F64 = first.descent
+  var limit = lower_limit(options.max_scale, first)
   for at in start + 1..end {
     invariant identical(width, rules.natural_width(words, start, at))
     invariant identical(ascent, rules.natural_ascent(words, start, at))
     invariant identical(descent, rules.natural_descent(words, start, at))
+    invariant identical(limit, rules.line_limit(words, start, at, options))
 
     width = width + words[at - 1].space + words[at].width
     ascent = max(ascent, words[at].ascent)
     descent = max(descent, words[at].descent)
+    limit = lower_limit(limit, words[at])
   }
 
-  (scale, is_limited) = scale_to_fill(width, frame, options)
+  (scale, is_limited) = scale_to_fill(width, limit, frame, options)
 
   // These let the prover use the ranges that rules.stet claims, which is much quicker.
   prove identical(scale, rules.line_scale(words, start, end, frame, options))
@@ -64,17 +71,25 @@ pub fn fit(words: [Word], start: Size, end: Size, frame: Frame, options: Options
   }
 }
 
-// Returns the scale for a line of this natural width, and whether max_scale stopped it.
-fn scale_to_fill(width: F64, frame: Frame, options: Options) -> (F64, Bool) {
+// Returns the size limit of a line that had this limit, once the word has joined it.
+fn lower_limit(limit: Positive?, word: Word) -> Positive? {
+  own = word.max_scale else return limit
+  if limit is some(other) and other <= own { other } else { own }
+}
+
+// Returns the scale for a line of this natural width, and whether its size limit stopped it.
+fn scale_to_fill(width: F64, size_limit: Positive?, frame: Frame, options: Options) -> (F64, Bool) {
   proved require 1e-9 <= width <= 1e30
   claim if result.1 { 0.0 <= width * result.0 <= frame.width }
-  claim rules.fills_width(width, result.0, result.1, frame, options)
+  claim if (size_limit else options.min_scale) >= options.min_scale {
+    rules.fills_width(width, result.0, result.1, size_limit, frame)
+  }
 
   scale = frame.width / width
   prove (width * scale - frame.width).abs() <= 1e-13 * frame.width
 
   // The division can round to just past a limit at which the line fills the width exactly.
-  if options.max_scale is some(limit) and limit < scale {
+  if size_limit is some(limit) and limit < scale {
     prove width * limit - frame.width <= 1e-12 * frame.width
     (limit, width * limit < frame.width)
   } else if scale < options.min_scale and width * options.min_scale <= frame.width {

@@ -206,6 +206,7 @@ test "each refusal says what's wrong" {
   expect "{Problem.too_tall(52.5)}" == "the text needs a frame that's at least 52.5 high"
   expect "{Problem.too_wide(Phrase { start: 1, end: 3 })}"
     == "words 1..3 are wider than the frame at min_scale"
+  expect "{Problem.limit_too_small(2)}" == "the max_scale of word 2 is below min_scale"
   expect "{Problem.phrase_past_end(Phrase { start: 3, end: 5 })}"
     == "the phrase 3..5 runs past the last word"
 }

@@ -52,9 +52,11 @@ fn expect_width(line: headline.Line, words: [Word], frame: Frame, options: Optio
   last_left = line.word_lefts(words).last() else panic("a line has a word")
   right = last_left + words[line.end - 1].width * line.scale
   expect (right / line.width).is_near(1.0, 1e-12)
-  expect options.min_scale <= line.scale <= (options.max_scale else F64.max_value())
+  limits = [options.max_scale] + words[line.start..line.end].map(word => word.max_scale)
+  expect options.min_scale <= line.scale
+  expect limits.all(limit => line.scale <= (limit else F64.max_value()))
   if line.is_limited {
-    expect options.max_scale == line.scale and line.width < frame.width
+    expect limits.any(limit => limit == line.scale) and line.width < frame.width
   } else {
     expect (right / frame.width).is_near(1.0, 1e-12)
   }

@@ -12,6 +12,7 @@ type Sketch {
   descent: Small,
   weight: Small,
   ties: Small,
+  limit: Small? = none,
 }
 
 type Sketches = List<Sketch> where 1 <= it.size <= 11
@@ -35,6 +36,7 @@ fn case_of(sketches: [Sketch], settings: Settings) -> Case {
       ascent: F64(3 + sketch.ascent),
       descent: F64(sketch.descent - 2),
       weight: F64(1 + sketch.weight),
+      max_scale: if sketch.limit is some(limit) { F64(3 + 2 * limit) } else { none },
     }),
     phrases,
     // The odd fraction keeps the two versions' rounding from deciding whether a block fits.
@@ -73,7 +75,8 @@ fn Case.candidate(self, breaks: List<Size>, base_scale: F64) -> Candidate? {
   for index, end in breaks {
     line = @words[(breaks.get(index - 1) else 0)..end]
     width = line.sum(word => word.width + word.space) - line[line.size - 1].space
-    scale = min(@frame.width / width, @options.max_scale else F64.infinity())
+    var scale = min(@frame.width / width, @options.max_scale else F64.infinity())
+    for word in line { scale = min(scale, word.max_scale else F64.infinity()) }
     if scale < @options.min_scale { return none }
     ascent = try line.map(word => F64(word.ascent)).max()
     descent = try line.map(word => F64(word.descent)).max()
@@ -114,6 +117,9 @@ fn Case.expect_the_best(self) {
     expect fitting.is_empty()
     if all.map(each => each.height).min() is some(least) {
       expect problem is :too_tall(needed) and needed.is_near(least, 1e-9)
+    } else if @words.find_where(word => (word.max_scale else 1e9) < @options.min_scale)
+        is some(at) {
+      expect problem == :limit_too_small(at)
     } else {
       expect problem is :too_wide(_)
     }

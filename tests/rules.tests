@@ -22,6 +22,9 @@ test "the rules hold for any measurements" (
       :too_wide(run) => {
         expect run.start < run.end <= words.size and options.min_scale > 0.0
       }
+      :limit_too_small(at) => {
+        expect words[at].max_scale is some(own) and own < options.min_scale
+      }
       :phrase_past_end(_) => panic("every phrase is inside the text")
     }
 

@@ -1,0 +1,58 @@
+// Worked cases of a word's own limit, wider gaps and placing. The frame is always 120 wide.
+
+import headline { Arrangement, Frame, Options, Phrase, Positive, Word }
+import ./helpers { measured }
+
+// Three words of widths 2, 3 and 4.
+const abc = "AA BBB CCCC"
+
+fn frame_of(height: Positive) -> Frame { Frame { width: 120.0, height } }
+
+// Measures the text, and gives its first words these limits.
+fn limited(text: Str, limits: [Positive?]) -> List<Word> {
+  var words = measured(text)
+  for at, max_scale in limits { words[at] = Word { ..words[at], max_scale } }
+  words
+}
+
+fn with_breaks(found: [Arrangement], breaks: List<Size>) -> Arrangement {
+  found.first_where(each => each.breaks() == breaks) else panic("those breaks fit")
+}
+
+test "a line stops at the least of the block's limit and its words'" {
+  options = Options { gap: 5.0, max_scale: 35.0 }
+  found = headline.arrange(limited(abc, [15.0, 50.0]), frame_of(170.0), options)
+  expect with_breaks(found, [1, 2, 3]).lines.map(line => (line.scale, line.is_limited))
+    == [(15.0, true), (35.0, true), (30.0, false)]
+
+  first = with_breaks(found, [2, 3]).lines[0]
+  expect (first.scale, first.width, first.is_limited) == (15.0, 90.0, true)
+}
+
+test "a line that fills the width exactly at a word's limit isn't marked" {
+  found = headline.arrange(limited(abc, [20.0]), frame_of(170.0), Options { gap: 5.0 })
+  first = with_breaks(found, [2, 3]).lines[0]
+  expect (first.scale, first.is_limited) == (20.0, false)
+}
+
+test "a word's limit can make a text fit" {
+  options = Options { gap: 5.0 }
+  expect headline.arrange(measured("AA"), frame_of(40.0), options) fails :too_tall(needed)
+    and needed == 60.0
+  line = headline.arrange(limited("AA", [40.0]), frame_of(40.0), options)[0].lines[0]
+  expect (line.scale, line.width, line.is_limited) == (40.0, 80.0, true)
+}
+
+test "a limit below min_scale is refused after a phrase past the end, and before too wide" {
+  text = "AAAAAAA BBB CCCC"
+  frame = frame_of(170.0)
+  options = Options { gap: 5.0, min_scale: 20.0 }
+  words = limited(text, [none, 15.0, 10.0])
+  expect headline.arrange(words, frame, options) fails :limit_too_small(1)
+  expect headline.arrange(words, frame, options, [
+    Phrase { start: 2, end: 4 },
+  ]) fails :phrase_past_end(_)
+  expect headline.arrange(limited(text, [none, 20.0, 20.0]), frame, options) fails :too_wide(
+    Phrase { start: 0, end: 1 }
+  )
+}
