@@ -5,6 +5,7 @@
 
 pub module
 
+import ./finishing
 import ./proofs/ink
 import ./proofs/widths
 import ./request { Request }
@@ -51,7 +52,11 @@ pub data Options {
   max_scale: Positive? = none,
   // How many unfinished arrangements the search follows at once. Time grows in proportion.
   breadth: Count = 256,
-} where max_scale is none or (max_scale is some(limit) and min_scale <= limit)
+  // A block's gaps all widen until it reaches the frame's height, or they reach this.
+  max_gap: Distance? = none,
+}
+  where (max_scale is none or (max_scale is some(limit) and min_scale <= limit))
+    and (max_gap is none or (max_gap is some(widest) and gap <= widest))
 
 // Holds words[start..end]. Draw them from x = 0, at `scale` times the size they were measured at.
 pub data Line {
@@ -67,7 +72,13 @@ pub data Line {
 }
 
 // One way to set the text. Its height is the last line's bottom, and a lower score is better.
-pub data Arrangement { lines: List<Line>, height: F64, score: F64 }
+pub data Arrangement {
+  lines: List<Line>,
+  height: F64,
+  // The gap between its lines, after widening. With fewer than two lines, it's the ordinary gap.
+  gap: F64,
+  score: F64,
+}
 
 pub type Problem =
   | too_tall(F64)  // It holds the least height of a frame that the text would fit in.
@@ -169,14 +180,15 @@ pub fn arrange(
   found.retain(each => each.height <= frame.height)
   found.sort_by(each => each.score)
   found.truncate(options.count)
-  prove every each in found {
+  finished = found.map(each => finishing.finish(each, request))
+  prove every each in finished {
     rules.is_ink_inside(each.lines, words, frame)
       and rules.is_ink_apart(each.lines, words, frame, options.gap)
   } by {
     ink.stays_in_place(each.lines, each.height, request)
   }
 
-  found
+  finished
 }
 
 // Returns the position of the word after each line, so the last is the number of words.

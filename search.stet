@@ -13,7 +13,8 @@ import ./request { Request }
 import ./rules
 import ./scoring { Targets }
 
-// Returns arrangements of all the words, in no order. Some may be taller than the frame.
+// Returns arrangements of all the words, in no order, stacked down from 0 with the ordinary gap.
+// Some may be taller than the frame.
 pub fn arrangements(request: Request) -> List<Arrangement> {
   proved require rules.do_runs_fit(request, request.words.size)
   proved require rules.is_between_phrases(request, request.words.size)
@@ -64,6 +65,7 @@ pub fn arrangements(request: Request) -> List<Arrangement> {
   drafts_by_end[words.size].map(draft => Arrangement {
     lines: draft.line_list(),
     height: draft.height,
+    gap: options.gap,
     score: draft.cost + scoring.unused_height_cost(draft.height, frame, options),
   })
 }

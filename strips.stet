@@ -101,7 +101,10 @@ fn scale_to_fill(width: F64, size_limit: Positive?, frame: Frame, options: Optio
 
 // Places the strip under the lines before it, which reach down to `above`.
 pub fn Strip.place(self, above: F64, options: Options) -> Line {
-  top = if @start == 0 { 0.0 } else { above + options.gap }
+  @line_at(if @start == 0 { 0.0 } else { above + options.gap })
+}
+
+pub fn Strip.line_at(self, top: F64) -> Line {
   Line {
     start: @start,
     end: @end,

@@ -2,6 +2,7 @@
 // model can't be used for that, since it adds heights up in its own order.
 
 import headline { Frame, Options, Word }
+import ./helpers { expect_rules }
 
 // With few widths, many arrangements have the same lines in another order.
 type Small = Int where 0 <= it <= 2
@@ -59,4 +60,32 @@ test "the narrowest search finds as many as were asked for, if just that many fi
   count = each(1, 2, 5, 20)
   frame = Frame { width: 400.0, height: all.map(each => each.height).sorted()[count - 1] }
   expect headline.arrange(words, frame, Options { ..options, count, breadth: 1 }).size == count
+}
+
+// Sharing the room out evenly often adds up to just over the frame's height.
+test "a widened block ends within rounding of the frame's bottom, and never below it" (
+  text: Sketches,
+  room: u8,
+) {
+  words = words_of(text)
+  options = Options { gap: 0.1, max_gap: 1e9, count: Int.max_value() }
+  frame = Frame { width: 400.0, height: 750.3 + 1.7 * F64(room) }
+  all = headline.arrange(words, frame, options)
+  expect_rules(all, words, frame, options, [])
+  expect all.all(each => each.lines.size == 1 or each.height.is_near(frame.height, 1e-11))
+}
+
+// The largest gap is just what a block needs, or the next number to either side of that.
+test "the rules hold where the largest gap and the frame's height stop a block together" (
+  text: Sketches,
+) {
+  words = words_of(text)
+  frame = Frame { width: 400.0, height: 750.3 }
+  free = Options { gap: 0.1, max_gap: 1e9, count: Int.max_value() }
+  for block in headline.arrange(words, frame, free) {
+    for max_gap in [block.gap.nextafter(0.0), block.gap, block.gap.nextafter(1e9)] {
+      options = Options { ..free, max_gap: max(max_gap, free.gap) }
+      expect_rules(headline.arrange(words, frame, options), words, frame, options, [])
+    }
+  }
 }

@@ -186,9 +186,11 @@ test "the defaults are the ones that the README lists" {
     min_scale: 0.0,
     height_weight: 2.0,
     breadth: 256,
+    max_gap: none,
   }
 
-  expect Word { width: 1.0, space: 0.0, ascent: 1.0, descent: 0.0 }.weight == 1.0
+  expect Word { width: 1.0, space: 0.0, ascent: 1.0, descent: 0.0 }
+    == Word { width: 1.0, space: 0.0, ascent: 1.0, descent: 0.0, weight: 1.0, max_scale: none }
 }
 
 test "the README's example gives the sizes and baselines that it shows" {

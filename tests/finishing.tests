@@ -1,6 +1,8 @@
 // Worked cases of a word's own limit, wider gaps and placing. The frame is always 120 wide.
 
 import headline { Arrangement, Frame, Options, Phrase, Positive, Word }
+import sim
+import tasks
 import ./helpers { measured }
 
 // Three words of widths 2, 3 and 4.
@@ -18,6 +20,8 @@ fn limited(text: Str, limits: [Positive?]) -> List<Word> {
 fn with_breaks(found: [Arrangement], breaks: List<Size>) -> Arrangement {
   found.first_where(each => each.breaks() == breaks) else panic("those breaks fit")
 }
+
+fn tops(block: Arrangement) -> List<F64> { block.lines.map(line => line.top) }
 
 test "a line stops at the least of the block's limit and its words'" {
   options = Options { gap: 5.0, max_scale: 35.0 }
@@ -56,3 +60,32 @@ test "a limit below min_scale is refused after a phrase past the end, and before
     Phrase { start: 0, end: 1 }
   )
 }
+
+test "gaps widen until the block reaches the frame's height, or they reach the largest gap" {
+  found = headline.arrange(measured(abc), frame_of(170.0), Options { gap: 5.0, max_gap: 30.0 })
+  [full, short, _, single] = found else panic("all four fit")
+  expect full.lines.map(line => (line.scale, line.baseline))
+    == [(60.0, 60.0), (40.0, 120.0), (30.0, 170.0)]
+  expect full.gap == 20.0 and tops(full) == [0.0, 80.0, 140.0] and full.height == 170.0
+  expect short.breaks() == [2, 3]
+  expect short.gap == 30.0 and tops(short) == [0.0, 50.0] and short.height == 80.0
+  expect single.breaks() == [3] and single.gap == 5.0
+}
+
+test "whether a text fits goes by the ordinary gap" {
+  options = Options { gap: 5.0, max_gap: 30.0, min_scale: 30.0 }
+  expect headline.arrange(measured(abc), frame_of(139.0), options) fails :too_tall(needed)
+    and needed == 140.0
+  [only] = headline.arrange(measured(abc), frame_of(140.0), options) else panic("not just one")
+  expect only.gap == 5.0 and tops(only) == [0.0, 65.0, 110.0]
+}
+
+test "the largest gap may equal the gap, but can't be below it" {
+  block = headline.arrange(measured(abc), frame_of(170.0), Options { gap: 5.0, max_gap: 5.0 })[0]
+  expect block.gap == 5.0 and block.height == 140.0
+
+  sim.allow_panics(1)
+  expect tasks.isolated(() => { _ = options_with(4.9) }) fails _
+}
+
+fn options_with(max_gap: headline.Distance) -> Options { Options { gap: 5.0, max_gap } }

@@ -35,7 +35,7 @@ pub fn expect_rules(
     for line in arrangement.lines {
       expect line.start == next_word and line.end > line.start
       expect not phrases.any(phrase => phrase.start < line.end < phrase.end)
-      expect line.top == if next_word == 0 { 0.0 } else { bottom + options.gap }
+      expect line.top == if next_word == 0 { 0.0 } else { bottom + arrangement.gap }
       expect line.bottom >= line.top and line.baseline.is_finite()
       expect_width(line, words, frame, options)
       expect_ink_inside(line, words[line.start..line.end])
@@ -44,6 +44,16 @@ pub fn expect_rules(
     }
 
     expect next_word == words.size and arrangement.height == bottom and bottom <= frame.height
+    expect_gap(arrangement, frame, options)
+  }
+}
+
+fn expect_gap(arrangement: Arrangement, frame: Frame, options: Options) {
+  expect options.gap <= arrangement.gap <= (options.max_gap else options.gap)
+  if arrangement.lines.size < 2 {
+    expect arrangement.gap == options.gap
+  } else if options.max_gap is some(widest) and arrangement.gap < widest {
+    expect arrangement.height.is_near(frame.height, 1e-9 * frame.height)
   }
 }
 
