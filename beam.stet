@@ -14,7 +14,7 @@ const height_parts = 1e12
 pub data Choice { start: Size, index: Size }
 
 // The estimate is the best score that it could go on to get, and is infinite if it can't fit.
-type Candidate { choice: Choice, height: F64, estimate: F64 }
+type Candidate { choice: Choice, height: F64, slack: F64, estimate: F64 }
 
 // Picks the drafts to keep, among those that hold one more word than any so far.
 pub fn choose(
@@ -89,17 +89,18 @@ fn all_candidates(
       }
 
       height = strip.place(draft.height, request.options).bottom
-      estimate = draft.cost + cost + outlook.least_cost(request, end, height)
-      candidates.push(Candidate { choice: Choice { start, index }, height, estimate })
+      slack = strip.slack_after(draft.slack, request.options)
+      estimate = draft.cost + cost + outlook.least_cost(request, end, height, slack)
+      candidates.push(Candidate { choice: Choice { start, index }, height, slack, estimate })
     }
   }
 
   candidates
 }
 
-// Drafts of the same height can be finished in the same ways, so only the best `count` of them can
-// matter. Without that rule, a text whose words are all alike would fill the beam with reorderings
-// of the same lines.
+// Drafts of the same height and slack can be finished in the same ways, so only the best `count` of
+// them can matter. Without that rule, a text whose words are all alike would fill the beam with
+// reorderings of the same lines.
 fn most_promising(request: Request, take candidates: List<Candidate>) -> Set<Choice> {
   claim every choice in result {
     any each in old candidates { each.choice == choice }
@@ -112,7 +113,7 @@ fn most_promising(request: Request, take candidates: List<Candidate>) -> Set<Cho
   if candidates.size <= breadth { return Set.of(candidates.map(each => each.choice)) }
 
   var queue = Heap.of(candidates, is_more_promising)
-  var chosen = Set<Choice>(), seen_by_height = Map<u64, Int>()
+  var chosen = Set<Choice>(), seen_by_height = Map<(u64, u64), Int>()
   while chosen.size < breadth {
     invariant every next in queue.items() {
       any each in old candidates { each.choice == next.choice }
@@ -126,8 +127,8 @@ fn most_promising(request: Request, take candidates: List<Candidate>) -> Set<Cho
     invariant queue.size <= old candidates.size
 
     next = queue.pop(is_more_promising) else break
-    edit seen =
-      seen_by_height.get_or_insert((next.height / frame.height * height_parts).round().bits(), 0)
+    parts = (next.height / frame.height * height_parts).round()
+    edit seen = seen_by_height.get_or_insert((parts.bits(), next.slack.bits()), 0)
     seen += 1
     if seen <= options.count { chosen.add(next.choice) }
   }

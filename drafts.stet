@@ -8,12 +8,18 @@ import ./strips { Strip }
 // Drafts that start alike share those lines, so adding a line doesn't copy the ones above it.
 type Lines = empty | more(Frozen<Lines>, Line)
 
-// The cost is the sum of the lines' costs.
-pub type Draft { lines: Frozen<Lines>, pub readonly height: F64, pub readonly cost: F64 }
-  claim @cost >= 0.0
+pub type Draft {
+  lines: Frozen<Lines>,
+  // Its height with the ordinary gap, and how much widening the gaps could add to that.
+  pub readonly height: F64,
+  pub readonly slack: F64,
+  // The sum of the lines' costs.
+  pub readonly cost: F64,
+}
+  claim @cost >= 0.0 and @slack >= 0.0
 
 pub fn Draft.empty() -> Draft {
-  Draft { lines: Frozen.of(Lines.empty), height: 0.0, cost: 0.0 }
+  Draft { lines: Frozen.of(Lines.empty), height: 0.0, slack: 0.0, cost: 0.0 }
 }
 
 pub fn Draft.followed_by(self, strip: Strip, cost: F64, options: Options) -> Draft {
@@ -22,7 +28,12 @@ pub fn Draft.followed_by(self, strip: Strip, cost: F64, options: Options) -> Dra
   claim identical(result.height, strip.place(@height, options).bottom)
 
   line = strip.place(@height, options)
-  Draft { lines: Frozen.of(Lines.more(@lines, line)), height: line.bottom, cost: @cost + cost }
+  Draft {
+    lines: Frozen.of(Lines.more(@lines, line)),
+    height: line.bottom,
+    slack: strip.slack_after(@slack, options),
+    cost: @cost + cost,
+  }
 }
 
 pub fn Draft.line_list(self) -> List<Line> {

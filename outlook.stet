@@ -4,16 +4,28 @@
 // Finishing a text within a given height is a knapsack problem, which a table can solve once the
 // heights are whole numbers. So the frame's height is cut into bands. Lines are rounded down and
 // the room for them is rounded up, which means that an estimate is never too high.
+//
+// That table counts all the height that widening could add as a saving, even past the frame's
+// bottom. So where gaps can widen, there's a second one, which stops counting there but doesn't
+// know what fits. Neither is ever too high, so the higher is the better estimate.
 
 import ./request { Request }
 import ./scoring { Targets }
+import ./strips
 
 const bands = 2048
 
-// least_costs[start][room] is the least that the words from `start` on can add to the score in that
-// many bands. It counts the height that they use as a saving, and is infinite if they don't fit.
-pub type Outlook { least_costs: List<List<F64>> }
+pub type Outlook {
+  // least_costs[start][room] is the least that the words from `start` on can add to the score in
+  // that many bands. It counts the height that they use as a saving, and is infinite if they don't
+  // fit.
+  least_costs: List<List<F64>>,
+  // widened_costs[start][short] is the least that they can add to a draft that's that many bands
+  // short at its widest, with the cost of what's still unused. It's empty if gaps can't widen.
+  widened_costs: List<List<F64>>,
+}
   claim every row in @least_costs { row.size == bands + 1 }
+  claim every row in @widened_costs { row.size == bands + 1 }
 
 pub spec fn Outlook.word_count(self) -> Int { @least_costs.size - 1 }
 
@@ -22,6 +34,7 @@ pub fn Outlook.new(request: Request, targets: Targets) -> Outlook {
   claim result.word_count() == request.words.size
 
   Request { words, frame, options, .. } = request
+  slack = strips.slack_per_gap(options) / frame.height
   var least_costs = List.filled(words.size, List.filled(bands + 1, F64.infinity()))
   least_costs.push(List.filled(bands + 1, 0.0))
 
@@ -36,7 +49,7 @@ pub fn Outlook.new(request: Request, targets: Targets) -> Outlook {
       strip = request.strip(start, end) else break
       share = (options.gap + strip.height) / frame.height
       used = (share * F64(bands)).floor().to_int(0, bands) else continue
-      cost = targets.line_cost(strip, frame) - options.height_weight * share
+      cost = targets.line_cost(strip, frame) - options.height_weight * (share + slack)
       rest = least_costs[end]
       for room in used..bands + 1 { best[room] = min(best[room], cost + rest[room - used]) }
     }
@@ -44,17 +57,56 @@ pub fn Outlook.new(request: Request, targets: Targets) -> Outlook {
     least_costs[start] = best
   }
 
-  Outlook { least_costs }
+  Outlook {
+    least_costs,
+    widened_costs: if slack > 0.0 { widened_costs(request, targets) } else { [] },
+  }
 }
 
-// Returns the least that a draft of this height, which holds the words before `start`, can still
-// add to its score. That's infinite if the other words can't fit under it.
-pub fn Outlook.least_cost(self, request: Request, start: Size, height: F64) -> F64 {
+// Here lines are rounded up and what's short is rounded down, so that this errs low too.
+fn widened_costs(request: Request, targets: Targets) -> List<List<F64>> {
+  proved require targets.word_count() == request.words.size
+  claim every row in result { row.size == bands + 1 }
+
+  Request { words, frame, options, .. } = request
+  widest = options.max_gap else options.gap
+  var costs = List.filled(words.size, List.filled(bands + 1, F64.infinity()))
+  costs.push(List.filled_by(bands + 1, short => options.height_weight * F64(short) / F64(bands)))
+  for start in reverse 1..words.size {
+    invariant costs.size == words.size + 1 and every row in costs { row.size == bands + 1 }
+
+    if not request.may_break(start) { continue }
+    var best = List.filled(bands + 1, F64.infinity())
+    for end in start + 1..=words.size {
+      strip = request.strip(start, end) else break
+      reach = whole_bands(((widest + strip.height) / frame.height * F64(bands)).ceil())
+      cost = targets.line_cost(strip, frame)
+      rest = costs[end]
+      for short in 0..bands + 1 {
+        best[short] = min(best[short], cost + rest[max(short - reach, 0)])
+      }
+    }
+
+    costs[start] = best
+  }
+
+  costs
+}
+
+// Widening stops at the frame's height. So a line can't cover more than all the bands, and a draft
+// can't be short by less than none.
+fn whole_bands(count: F64) -> Int { count.to_int_clamped(0, bands) }
+
+// Returns the least that a draft of this height and slack, which holds the words before `start`,
+// can still add to its score. That's infinite if the other words can't fit under it.
+pub fn Outlook.least_cost(self, request: Request, start: Size, height: F64, slack: F64) -> F64 {
   proved require start <= @word_count() and height >= 0.0
 
   Request { frame, options, .. } = request
   if height > frame.height { return F64.infinity() }
   room = ((1.0 - height / frame.height) * F64(bands)).ceil().to_int(0, bands)
     else panic("the height is inside the frame")
-  @least_costs[start][room] + scoring.unused_height_cost(height, frame, options)
+  least = @least_costs[start][room] + scoring.unused_height_cost(height + slack, frame, options)
+  widened = @widened_costs.get(start) else return least
+  max(least, widened[whole_bands(((1.0 - (height + slack) / frame.height) * F64(bands)).floor())])
 }

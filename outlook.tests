@@ -5,6 +5,16 @@ type Small = Int where 0 <= it <= 5
 type Sketch { width: Small, ascent: Small, weight: Small, starts_line: Bool }
 type Sketches = List<Sketch> where 2 <= it.size <= 7
 
+fn words_of(text: [Sketch]) -> List<Word> {
+  text.map(sketch => Word {
+    width: F64(2 + 3 * sketch.width),
+    space: 1.0,
+    ascent: F64(3 + sketch.ascent),
+    descent: 0.5,
+    weight: F64(1 + sketch.weight),
+  })
+}
+
 // Tries every way to set the words from `start` on under a draft of this height. Returns the least
 // that one which ends above `floor` adds to the score.
 fn cheapest_finish(
@@ -47,14 +57,7 @@ test "an estimate is never too high, and is only too low by what a band for each
   gap: Small,
   pull: Small,
 ) {
-  words = text.map(sketch => Word {
-    width: F64(2 + 3 * sketch.width),
-    space: 1.0,
-    ascent: F64(3 + sketch.ascent),
-    descent: 0.5,
-    weight: F64(1 + sketch.weight),
-  })
-
+  words = words_of(text)
   options = Options { gap: F64(gap), height_weight: F64(pull * pull) }
   loose = Request { words, phrases: [], frame: Frame { width: 60.0, height: 1e9 }, options }
   drafts = sketched_drafts(text, loose)
@@ -63,7 +66,7 @@ test "an estimate is never too high, and is only too low by what a band for each
   targets = Targets.new(words, frame, options)
   outlook = Outlook.new(request, targets)
   for (start, height) in drafts {
-    estimate = outlook.least_cost(request, start, height)
+    estimate = outlook.least_cost(request, start, height, 0.0)
     expect estimate <= cheapest_finish(request, targets, start, height, frame.height) + 1e-9
 
     stretched = frame.height * (1.0 + F64(words.size - start + 1) / 2048.0)
@@ -76,9 +79,9 @@ test "a draft has an estimate if the last word just fits under it, and none if i
   frame = Frame { width: 1.0, height: 3.0 }
   request = Request { words, phrases: [], frame, options: Options {} }
   outlook = Outlook.new(request, Targets.new(words, frame, Options {}))
-  expect outlook.least_cost(request, 1, 2.0).is_finite()
-  expect outlook.least_cost(request, 1, 2.01) == F64.infinity()
-  expect outlook.least_cost(request, 2, F64(3).nextafter(4.0)) == F64.infinity()
+  expect outlook.least_cost(request, 1, 2.0, 0.0).is_finite()
+  expect outlook.least_cost(request, 1, 2.01, 0.0) == F64.infinity()
+  expect outlook.least_cost(request, 2, F64(3).nextafter(4.0), 0.0) == F64.infinity()
 }
 
 test "a draft whose height is lost in rounding has an estimate if the last word fills the frame" {
@@ -86,7 +89,7 @@ test "a draft whose height is lost in rounding has an estimate if the last word 
   frame = Frame { width: 1.0, height: 1.0 }
   request = Request { words, phrases: [], frame, options: Options {} }
   outlook = Outlook.new(request, Targets.new(words, frame, Options {}))
-  expect outlook.least_cost(request, 1, 1e-18).is_finite()
+  expect outlook.least_cost(request, 1, 1e-18, 0.0).is_finite()
 }
 
 // The last word takes exactly half of the bands, and the room that's left is a hair less than half.
@@ -97,7 +100,7 @@ test "a draft has an estimate if the last word only fits because the heights' su
   height = F64(1).nextafter(2.0)
   expect height + 1.0 <= frame.height
   expect Outlook.new(request, Targets.new(words, frame, Options {}))
-    .least_cost(request, 1, height)
+    .least_cost(request, 1, height, 0.0)
     .is_finite()
 }
 
@@ -109,6 +112,63 @@ test "an estimate doesn't count on a break inside a phrase" {
   targets = Targets.new(words, frame, Options {})
   together = targets.line_cost(strips.fit(words, 1, 3, frame, Options {}), frame)
     + scoring.unused_height_cost(1.5, frame, Options {})
-  expect Outlook.new(tied, targets).least_cost(tied, 1, 1.0).is_near(together, 1e-9)
-  expect Outlook.new(free, targets).least_cost(free, 1, 1.0) < together - 0.1
+  expect Outlook.new(tied, targets).least_cost(tied, 1, 1.0, 0.0).is_near(together, 1e-9)
+  expect Outlook.new(free, targets).least_cost(free, 1, 1.0, 0.0) < together - 0.1
+}
+
+// Tries every way to finish a draft that would reach down to `widest` at the largest gap. Returns
+// the least that one which ends above `floor` at the ordinary gap adds to the score.
+fn cheapest_widened(
+  request: Request,
+  targets: Targets,
+  start: Size,
+  height: F64,
+  widest: F64,
+  floor: F64,
+) -> F64 {
+  Request { words, frame, options, .. } = request
+  if height > floor { return F64.infinity() }
+  if start == words.size {
+    return options.height_weight * max(1.0 - widest / frame.height, 0.0)
+  }
+
+  var least = F64.infinity()
+  for end in start + 1..=words.size {
+    strip = request.strip(start, end) else continue
+    lower = widest + (options.max_gap else options.gap) + strip.height
+    rest =
+      cheapest_widened(request, targets, end, strip.place(height, options).bottom, lower, floor)
+    least = min(least, targets.line_cost(strip, frame) + rest)
+  }
+
+  least
+}
+
+test "with widening, an estimate is never too high, and is nearly the cost of some way to finish" (
+  text: Sketches,
+  widening: Small,
+  room: Small,
+  pull: Small,
+) {
+  words = words_of(text)
+  extra = F64(1 + widening.pow(3))
+  options = Options { gap: 2.0, max_gap: 2.0 + extra, height_weight: F64(pull * pull) }
+  loose = Request { words, phrases: [], frame: Frame { width: 60.0, height: 1e9 }, options }
+  drafts = sketched_drafts(text, loose)
+  frame = Frame { width: 60.0, height: drafts[drafts.size - 1].1 + F64(room.pow(3)) }
+  request = Request { ..loose, frame }
+  targets = Targets.new(words, frame, options)
+  outlook = Outlook.new(request, targets)
+  for gaps, (start, height) in drafts {
+    slack = F64(gaps) * extra
+    estimate = outlook.least_cost(request, start, height, slack)
+    best = cheapest_widened(request, targets, start, height, height + slack, frame.height)
+    expect estimate <= best + 1e-9
+
+    // The last word's estimates decide what's returned, so they have to be exact.
+    if start == words.size { expect estimate.is_near(best, 1e-9) }
+    unbounded = cheapest_widened(request, targets, start, height, height + slack, F64.infinity())
+    expect estimate
+      >= unbounded - options.height_weight * F64(words.size - start + 1) / 2048.0 - 1e-9
+  }
 }

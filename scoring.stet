@@ -1,5 +1,5 @@
 // Says how far an arrangement is from what the caller asked for. Its score is the sum of its lines'
-// costs and of the cost of the height that it leaves unused, and lower is better.
+// costs and of the cost of the height that it leaves unused after widening, and lower is better.
 
 import ./headline { Frame, Options, Positive, Word }
 import ./strips { Strip }

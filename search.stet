@@ -66,7 +66,8 @@ pub fn arrangements(request: Request) -> List<Arrangement> {
     lines: draft.line_list(),
     height: draft.height,
     gap: options.gap,
-    score: draft.cost + scoring.unused_height_cost(draft.height, frame, options),
+    score: draft.cost
+      + scoring.unused_height_cost(min(draft.height + draft.slack, frame.height), frame, options),
   })
 }
 

@@ -104,6 +104,19 @@ pub fn Strip.place(self, above: F64, options: Options) -> Line {
   @line_at(if @start == 0 { 0.0 } else { above + options.gap })
 }
 
+// Returns how much taller widening can make the block with this strip, given how much without it.
+pub fn Strip.slack_after(self, above: F64, options: Options) -> F64 {
+  claim if above >= 0.0 { result >= 0.0 }
+
+  if @start == 0 { 0.0 } else { above + slack_per_gap(options) }
+}
+
+pub fn slack_per_gap(options: Options) -> F64 {
+  claim 0.0 <= result <= 1e9
+
+  (options.max_gap else options.gap) - options.gap
+}
+
 pub fn Strip.line_at(self, top: F64) -> Line {
   Line {
     start: @start,

@@ -3,7 +3,7 @@
 import headline { Arrangement, Frame, Options, Phrase, Positive, Word }
 import sim
 import tasks
-import ./helpers { measured }
+import ./helpers { broken, measured }
 
 // Three words of widths 2, 3 and 4.
 const abc = "AA BBB CCCC"
@@ -67,6 +67,7 @@ test "gaps widen until the block reaches the frame's height, or they reach the l
   expect full.lines.map(line => (line.scale, line.baseline))
     == [(60.0, 60.0), (40.0, 120.0), (30.0, 170.0)]
   expect full.gap == 20.0 and tops(full) == [0.0, 80.0, 140.0] and full.height == 170.0
+  expect full.score.to_fixed(3) == "0.180"
   expect short.breaks() == [2, 3]
   expect short.gap == 30.0 and tops(short) == [0.0, 50.0] and short.height == 80.0
   expect single.breaks() == [3] and single.gap == 5.0
@@ -89,3 +90,15 @@ test "the largest gap may equal the gap, but can't be below it" {
 }
 
 fn options_with(max_gap: headline.Distance) -> Options { Options { gap: 5.0, max_gap } }
+
+test "widening can change which arrangement comes first" {
+  text = "P QQQQ RRRR"
+  plain = headline.arrange(measured(text), frame_of(190.0), Options { gap: 5.0 })
+  expect plain[..2].map(each => "{broken(text, each)}: {each.score.to_fixed(3)}")
+    == ["P / QQQQ / RRRR: 1.724", "P QQQQ / RRRR: 1.875"]
+
+  widened = headline.arrange(measured(text), frame_of(190.0), Options { gap: 5.0, max_gap: 30.0 })
+  expect widened[..2].map(each => "{broken(text, each)}: {each.score.to_fixed(3)}")
+    == ["P QQQQ / RRRR: 1.612", "P / QQQQ / RRRR: 1.724"]
+  expect widened[0].height == 80.0 and widened[1].gap == 5.0
+}

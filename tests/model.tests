@@ -16,10 +16,22 @@ type Sketch {
 }
 
 type Sketches = List<Sketch> where 1 <= it.size <= 11
-type Settings { height: u8, count: Small, gap: Small, pull: Small, least: Small, most: Small }
+
+type Settings {
+  height: u8,
+  count: Small,
+  gap: Small,
+  pull: Small,
+  least: Small,
+  most: Small,
+  widening: Small? = none,
+  has_own_limits: Bool = false,
+}
 
 type Case { words: List<Word>, phrases: List<Phrase>, frame: Frame, options: Options }
-type Candidate { breaks: List<Size>, height: F64, score: F64 }
+
+// Its height is with the ordinary gap, which decides whether it fits.
+type Candidate { breaks: List<Size>, height: F64, gap: F64, widened_height: F64, score: F64 }
 
 fn case_of(sketches: [Sketch], settings: Settings) -> Case {
   var phrases = List<Phrase>()
@@ -36,7 +48,11 @@ fn case_of(sketches: [Sketch], settings: Settings) -> Case {
       ascent: F64(3 + sketch.ascent),
       descent: F64(sketch.descent - 2),
       weight: F64(1 + sketch.weight),
-      max_scale: if sketch.limit is some(limit) { F64(3 + 2 * limit) } else { none },
+      max_scale: if settings.has_own_limits and sketch.limit is some(limit) {
+        F64(3 + 2 * limit)
+      } else {
+        none
+      },
     }),
     phrases,
     // The odd fraction keeps the two versions' rounding from deciding whether a block fits.
@@ -47,6 +63,7 @@ fn case_of(sketches: [Sketch], settings: Settings) -> Case {
       height_weight: F64(settings.pull * settings.pull),
       min_scale: F64(settings.least) * 0.77,
       max_scale: if settings.most == 0 { none } else { F64(3 + settings.most) },
+      max_gap: if settings.widening is some(more) { F64(settings.gap + more.pow(3)) } else { none },
     },
   }
 }
@@ -90,8 +107,15 @@ fn Case.candidate(self, breaks: List<Size>, base_scale: F64) -> Candidate? {
     }
   }
 
-  score += @options.height_weight * (@frame.height - height) / @frame.height
-  Candidate { breaks, height, score }
+  gaps = F64(breaks.size - 1)
+  var gap: F64 = @options.gap
+  if @options.max_gap is some(widest) and breaks.size >= 2 and height < @frame.height {
+    gap = min(widest, gap + (@frame.height - height) / gaps)
+  }
+
+  widened_height = height + gaps * (gap - @options.gap)
+  score += @options.height_weight * (@frame.height - widened_height) / @frame.height
+  Candidate { breaks, height, gap, widened_height, score }
 }
 
 fn Case.candidates(self) -> List<Candidate> {
@@ -134,7 +158,8 @@ fn Case.expect_the_best(self) {
     expect fitting.any(
       each => each.breaks == arrangement.breaks()
         and each.score.is_near(arrangement.score, 1e-9)
-        and each.height.is_near(arrangement.height, 1e-9)
+        and each.gap.is_near(arrangement.gap, 1e-9)
+        and each.widened_height.is_near(arrangement.height, 1e-9)
     )
   }
 }
@@ -156,6 +181,41 @@ test "it finds the best of 16,384 ways, though it only follows 256" {
 
   height = u8(10 + rng.below(100))
   case_of(text, Settings { height, count: 2, gap: 1, pull: 2, least: 0, most: 0 }).expect_the_best()
+}
+
+// Ten words have 512 ways, so this is the longest text whose best are promised, and the first whose
+// last word has to choose among them.
+test "ten words get their best after widening" (seed: u64, settings: Settings, widening: Small) {
+  text = random_text(10, seed)
+  case_of(text, Settings { ..settings, widening, least: 0 }).expect_the_best()
+}
+
+test "it finds the best of 16,384 ways after widening, though it only follows 256" {
+  text = random_text(15, each(u64(1), 2, 3))
+  settings = Settings {
+    height: 255,
+    count: 2,
+    gap: 1,
+    pull: 4,
+    least: 0,
+    most: 1,
+    widening: each(2, 3),
+  }
+
+  case_of(text, settings).expect_the_best()
+}
+
+fn random_text(size: Size, seed: u64) -> List<Sketch> {
+  var rng = random.new(seed)
+  List.filled_by(size, _ => Sketch {
+    width: rng.below(6),
+    space: 2,
+    ascent: rng.below(6),
+    descent: rng.below(6),
+    weight: rng.below(3),
+    ties: 0,
+    limit: if rng.below(4) == 0 { rng.below(6) } else { none },
+  })
 }
 
 test "even the narrowest search finds as many as were asked for" (
