@@ -1,4 +1,4 @@
-// Makes an arrangement that fits ready to draw, by widening its gaps.
+// Makes an arrangement that fits ready to draw, by widening its gaps and placing it in the frame.
 
 import ./headline { Arrangement, Frame, Line }
 import ./request { Request }
@@ -9,9 +9,10 @@ pub fn finish(block: Arrangement, request: Request) -> Arrangement {
   Request { words, frame, options, .. } = request
   sized = block.lines.map(line => strips.fit(words, line.start, line.end, frame, options))
   gap = widened_gap(sized, request)
+  top = placed_top(sized, gap, request)
   Arrangement {
-    lines: stack(sized, 0.0, gap),
-    height: bottom_of(sized, 0.0, gap),
+    lines: stack(sized, top, gap, request),
+    height: bottom_of(sized, top, gap) - top,
     gap,
     score: block.score,
   }
@@ -28,6 +29,34 @@ fn widened_gap(sized: [Strip], request: Request) -> F64 {
   room = frame.height - bottom_of(sized, 0.0, options.gap)
   used = usable(room, frame, extra => bottom_of(sized, 0.0, options.gap + extra / gaps))
   options.gap + used / gaps
+}
+
+// Returns where the first line starts.
+fn placed_top(sized: [Strip], gap: F64, request: Request) -> F64 {
+  Request { frame, options, .. } = request
+
+  // If the gaps could still widen, the block is only short by rounding.
+  if sized.size >= 2 and options.max_gap is some(max_gap) and gap < max_gap { return 0.0 }
+
+  room = frame.height - bottom_of(sized, 0.0, gap)
+  wanted = match options.placement {
+    :top => 0.0
+    :middle => room / 2.0
+    :bottom => room
+  }
+
+  usable(wanted, frame, top => bottom_of(sized, top, gap))
+}
+
+// Returns the x at which the line starts.
+fn aligned_left(strip: Strip, request: Request) -> F64 {
+  if not strip.is_limited { return 0.0 }
+  room = request.frame.width - strip.width
+  match request.options.alignment {
+    :left => 0.0
+    :center => room / 2.0
+    :right => room
+  }
 }
 
 // Returns how much of the room under a block it can be given, where `bottom_after` says where it
@@ -57,10 +86,11 @@ fn bottom_of(sized: [Strip], top: F64, gap: F64) -> F64 {
   bottom
 }
 
-fn stack(sized: [Strip], top: F64, gap: F64) -> List<Line> {
+fn stack(sized: [Strip], top: F64, gap: F64, request: Request) -> List<Line> {
   var lines = List<Line>()
   for strip in sized {
-    lines.push(strip.line_at(if lines.last() is some(above) { above.bottom + gap } else { top }))
+    line_top = if lines.last() is some(above) { above.bottom + gap } else { top }
+    lines.push(strip.line_at(aligned_left(strip, request), line_top))
   }
 
   lines

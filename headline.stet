@@ -1,6 +1,6 @@
 // Breaks a short text into lines that are each scaled to the full width of a frame, as on a poster.
 //
-// All lengths are in one unit, which is the caller's choice. The origin is the block's top left
+// All lengths are in one unit, which is the caller's choice. The origin is the frame's top left
 // corner, and y grows downward.
 
 pub module
@@ -39,6 +39,12 @@ pub data Phrase { start: Size, end: Size } where start <= end
 
 pub data Frame { width: Positive, height: Positive }
 
+// Where a block that's short goes in the frame.
+pub type Placement = top | middle | bottom
+
+// Where a limited line goes across the frame.
+pub type Alignment = left | center | right
+
 pub data Options {
   // The most arrangements to return.
   count: Count = 5,
@@ -54,15 +60,20 @@ pub data Options {
   breadth: Count = 256,
   // A block's gaps all widen until it reaches the frame's height, or they reach this.
   max_gap: Distance? = none,
+  placement: Placement = :top,
+  alignment: Alignment = :left,
 }
   where (max_scale is none or (max_scale is some(limit) and min_scale <= limit))
     and (max_gap is none or (max_gap is some(widest) and gap <= widest))
 
-// Holds words[start..end]. Draw them from x = 0, at `scale` times the size they were measured at.
+// Holds words[start..end]. Draw them from x = `left`, at `scale` times the size they were measured
+// at.
 pub data Line {
   start: Size,
   end: Size,
   scale: F64,
+  // It's 0 unless the line is limited.
+  left: F64 = 0.0,
   width: F64,
   top: F64,
   baseline: F64,
@@ -71,9 +82,10 @@ pub data Line {
   is_limited: Bool,
 }
 
-// One way to set the text. Its height is the last line's bottom, and a lower score is better.
+// One way to set the text. A lower score is better.
 pub data Arrangement {
   lines: List<Line>,
+  // From its first line's top to its last line's bottom.
   height: F64,
   // The gap between its lines, after widening. With fewer than two lines, it's the ordinary gap.
   gap: F64,
@@ -205,16 +217,16 @@ pub fn Line.word_lefts(self, words: [Word]) -> List<F64> {
 
   claim result.size == @end - @start
   claim every at in @start..@end {
-    identical(result[at - @start], rules.natural_left(words, @start, at) * @scale)
+    identical(result[at - @start], @left + rules.natural_left(words, @start, at) * @scale)
   }
 
   // This adds in the same order as a line's width does, so that the two round alike.
-  var lefts = List<F64>(), left = 0.0
+  var lefts = List<F64>(), offset = 0.0
   for at in @start..@end {
-    invariant identical(left, rules.natural_left(words, @start, at)) and lefts.size == at - @start
+    invariant identical(offset, rules.natural_left(words, @start, at)) and lefts.size == at - @start
 
-    lefts.push(left * @scale)
-    left = left + words[at].width + words[at].space
+    lefts.push(@left + offset * @scale)
+    offset = offset + words[at].width + words[at].space
   }
 
   lefts

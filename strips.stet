@@ -101,7 +101,7 @@ fn scale_to_fill(width: F64, size_limit: Positive?, frame: Frame, options: Optio
 
 // Places the strip under the lines before it, which reach down to `above`.
 pub fn Strip.place(self, above: F64, options: Options) -> Line {
-  @line_at(if @start == 0 { 0.0 } else { above + options.gap })
+  @line_at(0.0, if @start == 0 { 0.0 } else { above + options.gap })
 }
 
 // Returns how much taller widening can make the block with this strip, given how much without it.
@@ -117,11 +117,12 @@ pub fn slack_per_gap(options: Options) -> F64 {
   (options.max_gap else options.gap) - options.gap
 }
 
-pub fn Strip.line_at(self, top: F64) -> Line {
+pub fn Strip.line_at(self, left: F64, top: F64) -> Line {
   Line {
     start: @start,
     end: @end,
     scale: @scale,
+    left,
     width: @width,
     top,
     baseline: top + @ascent,

@@ -1,7 +1,7 @@
 // Cuts the frame to just the height of an arrangement, so that rounding decides what fits. The
 // model can't be used for that, since it adds heights up in its own order.
 
-import headline { Frame, Options, Word }
+import headline { Frame, Options, Placement, Word }
 import ./helpers { expect_rules }
 
 // With few widths, many arrangements have the same lines in another order.
@@ -78,14 +78,27 @@ test "a widened block ends within rounding of the frame's bottom, and never belo
 // The largest gap is just what a block needs, or the next number to either side of that.
 test "the rules hold where the largest gap and the frame's height stop a block together" (
   text: Sketches,
+  placement: Placement,
 ) {
   words = words_of(text)
   frame = Frame { width: 400.0, height: 750.3 }
   free = Options { gap: 0.1, max_gap: 1e9, count: Int.max_value() }
   for block in headline.arrange(words, frame, free) {
     for max_gap in [block.gap.nextafter(0.0), block.gap, block.gap.nextafter(1e9)] {
-      options = Options { ..free, max_gap: max(max_gap, free.gap) }
+      options = Options { ..free, placement, max_gap: max(max_gap, free.gap) }
       expect_rules(headline.arrange(words, frame, options), words, frame, options, [])
     }
   }
+}
+
+// Starting a block at the room that it leaves often ends it just below the frame's bottom.
+test "a placed block never leaves the frame by rounding" (
+  text: Sketches,
+  room: u8,
+  placement: Placement,
+) {
+  words = words_of(text)
+  options = Options { gap: 0.1, max_gap: 7.3, count: Int.max_value(), placement }
+  frame = Frame { width: 400.0, height: 750.3 + 1.7 * F64(room) }
+  expect_rules(headline.arrange(words, frame, options), words, frame, options, [])
 }

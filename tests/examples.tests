@@ -187,6 +187,8 @@ test "the defaults are the ones that the README lists" {
     height_weight: 2.0,
     breadth: 256,
     max_gap: none,
+    placement: :top,
+    alignment: :left,
   }
 
   expect Word { width: 1.0, space: 0.0, ascent: 1.0, descent: 0.0 }

@@ -1,6 +1,6 @@
 // Worked cases of a word's own limit, wider gaps and placing. The frame is always 120 wide.
 
-import headline { Arrangement, Frame, Options, Phrase, Positive, Word }
+import headline { Arrangement, Frame, Options, Phrase, Placement, Positive, Word }
 import sim
 import tasks
 import ./helpers { broken, measured }
@@ -101,4 +101,47 @@ test "widening can change which arrangement comes first" {
   expect widened[..2].map(each => "{broken(text, each)}: {each.score.to_fixed(3)}")
     == ["P QQQQ / RRRR: 1.612", "P / QQQQ / RRRR: 1.724"]
   expect widened[0].height == 80.0 and widened[1].gap == 5.0
+}
+
+test "a block that's still short goes at the top, middle or bottom" {
+  cases: List<(Placement, List<F64>)> = [
+    (:top, [0.0, 70.0, 120.0]),
+    (:middle, [10.0, 80.0, 130.0]),
+    (:bottom, [20.0, 90.0, 140.0]),
+  ]
+  for (placement, expected) in cases {
+    options = Options { gap: 5.0, max_gap: 10.0, placement }
+    block = headline.arrange(measured(abc), frame_of(170.0), options)[0]
+    expect block.gap == 10.0 and block.height == 150.0 and block.score.to_fixed(3) == "0.415"
+    expect tops(block) == expected
+    expect block.lines[2].baseline == expected[2] + 30.0
+      and block.lines[2].bottom == expected[2] + 30.0
+  }
+}
+
+test "a marked line can be centered, and its words move with it" {
+  options = Options { gap: 5.0, max_scale: 35.0, alignment: :center }
+  words = limited(abc, [15.0])
+  found = headline.arrange(words, frame_of(170.0), options)
+  expect with_breaks(found, [1, 2, 3]).lines.map(line => (line.is_limited, line.scale, line.left))
+    == [(true, 15.0, 45.0), (true, 35.0, 7.5), (false, 30.0, 0.0)]
+
+  first = with_breaks(found, [2, 3]).lines[0]
+  expect first.left == 15.0 and first.word_lefts(words) == [15.0, 60.0]
+
+  full =
+    with_breaks(headline.arrange(limited(abc, [20.0]), frame_of(170.0), options), [2, 3]).lines[0]
+  expect (full.is_limited, full.scale, full.left) == (false, 20.0, 0.0)
+}
+
+test "a marked line can go at the right" {
+  options = Options { gap: 5.0, alignment: :right }
+  line = headline.arrange(limited("AA", [40.0]), frame_of(40.0), options)[0].lines[0]
+  expect (line.is_limited, line.scale, line.width, line.left) == (true, 40.0, 80.0, 40.0)
+}
+
+test "a text with no words has a height of 0 and the ordinary gap, wherever it's placed" {
+  options = Options { gap: 5.0, max_gap: 30.0, placement: each(Placement.all) }
+  [only] = headline.arrange([], frame_of(100.0), options) else panic("not just one")
+  expect only.lines.is_empty() and only.height == 0.0 and only.gap == 5.0
 }

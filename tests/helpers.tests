@@ -31,11 +31,12 @@ pub fn expect_rules(
     expect arrangement.score.is_finite()
     expect rank == 0 or found[rank - 1].score <= arrangement.score
 
+    top = arrangement.lines.first()?.top else 0.0
     var next_word = 0, bottom = 0.0
     for line in arrangement.lines {
       expect line.start == next_word and line.end > line.start
       expect not phrases.any(phrase => phrase.start < line.end < phrase.end)
-      expect line.top == if next_word == 0 { 0.0 } else { bottom + arrangement.gap }
+      expect line.top == if next_word == 0 { top } else { bottom + arrangement.gap }
       expect line.bottom >= line.top and line.baseline.is_finite()
       expect_width(line, words, frame, options)
       expect_ink_inside(line, words[line.start..line.end])
@@ -43,8 +44,18 @@ pub fn expect_rules(
       bottom = line.bottom
     }
 
-    expect next_word == words.size and arrangement.height == bottom and bottom <= frame.height
+    expect next_word == words.size and arrangement.height == bottom - top
+    expect 0.0 <= top and bottom <= frame.height
+    if next_word > 0 { expect_placed(top, frame.height - bottom, frame, options) }
     expect_gap(arrangement, frame, options)
+  }
+}
+
+fn expect_placed(above: F64, below: F64, frame: Frame, options: Options) {
+  match options.placement {
+    :top => { expect above == 0.0 }
+    :middle => { expect above.is_near(below, 1e-12 * frame.height) }
+    :bottom => { expect below <= 1e-12 * frame.height }
   }
 }
 
@@ -59,7 +70,9 @@ fn expect_gap(arrangement: Arrangement, frame: Frame, options: Options) {
 
 // Finds the line's right edge as a caller who draws it would.
 fn expect_width(line: headline.Line, words: [Word], frame: Frame, options: Options) {
-  last_left = line.word_lefts(words).last() else panic("a line has a word")
+  expect_aligned(line, words, frame, options)
+  last_left =
+    headline.Line { ..line, left: 0.0 }.word_lefts(words).last() else panic("a line has a word")
   right = last_left + words[line.end - 1].width * line.scale
   expect (right / line.width).is_near(1.0, 1e-12)
   limits = [options.max_scale] + words[line.start..line.end].map(word => word.max_scale)
@@ -69,6 +82,17 @@ fn expect_width(line: headline.Line, words: [Word], frame: Frame, options: Optio
     expect limits.any(limit => limit == line.scale) and line.width < frame.width
   } else {
     expect (right / frame.width).is_near(1.0, 1e-12)
+  }
+}
+
+fn expect_aligned(line: headline.Line, words: [Word], frame: Frame, options: Options) {
+  lefts = line.word_lefts(words)
+  right_margin = frame.width - lefts[lefts.size - 1] - words[line.end - 1].width * line.scale
+  expect lefts[0] == line.left and line.left >= 0.0 and right_margin >= -1e-12 * frame.width
+  match if line.is_limited { options.alignment } else { :left } {
+    :left => { expect line.left == 0.0 }
+    :center => { expect line.left.is_near(right_margin, 1e-12 * frame.width) }
+    :right => { expect right_margin <= 1e-12 * frame.width }
   }
 }
 

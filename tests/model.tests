@@ -1,7 +1,8 @@
 // Compares the package with a slow model that tries every set of breaks and shares no code with it.
 
-import headline { Frame, Options, Phrase, Word }
+import headline { Alignment, Arrangement, Frame, Options, Phrase, Placement, Word }
 import random
+import ./helpers { expect_rules }
 
 type Small = Int where 0 <= it <= 5
 
@@ -310,4 +311,27 @@ test "the space after the last word changes nothing" (
   respaced[words.size - 1] = Word { ..words[words.size - 1], space }
   found = headline.arrange(words, frame, options, phrases) catch _ { [] }
   expect found == (headline.arrange(respaced, frame, options, phrases) catch _ { [] })
+}
+
+// All that placing has to leave alone.
+fn unplaced(block: Arrangement) -> (F64, F64, List<(Size, F64, F64, Bool)>) {
+  (
+    block.score,
+    block.gap,
+    block.lines.map(line => (line.end, line.scale, line.width, line.is_limited)),
+  )
+}
+
+test "placing changes no break, scale, mark, gap, score or order" (
+  text: Sketches,
+  settings: Settings,
+  placement: Placement,
+  alignment: Alignment,
+) {
+  Case { words, phrases, frame, options } = case_of(text, settings)
+  placing = Options { ..options, placement, alignment }
+  plain = headline.arrange(words, frame, options, phrases) catch _ { [] }
+  placed = headline.arrange(words, frame, placing, phrases) catch _ { [] }
+  expect placed.map(unplaced) == plain.map(unplaced)
+  if not placed.is_empty() { expect_rules(placed, words, frame, placing, phrases) }
 }

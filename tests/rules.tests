@@ -1,6 +1,6 @@
 // Tries the rules in NOTES.md on any numbers that the types allow, however extreme.
 
-import headline { Frame, Options, Phrase, Word }
+import headline { Frame, Options, Phrase, Placement, Word }
 import ./helpers { expect_rules, measured }
 
 type Words = List<Word> where it.size <= 12
@@ -47,6 +47,14 @@ test "95 words come within a hundredth of the frame's height, if that's given we
   expect found.size == 5 and found[0].height > 0.99 * frame.height
 }
 
+test "95 words are widened to the frame's height, or placed if they're still short" {
+  words = measured(passage.repeat(5))
+    .map(word => Word { ..word, max_scale: if word.weight > 1.0 { none } else { 30.0 } })
+  frame = Frame { width: 600.0, height: each(900.1, 5000.3) }
+  options = Options { gap: 4.1, max_gap: 12.3, placement: :bottom, alignment: :center }
+  expect_rules(headline.arrange(words, frame, options), words, frame, options, [])
+}
+
 // Words that are all alike give many arrangements whose heights differ only by rounding.
 test "a long text fits in just the height that a refusal names, and in no less" {
   words = measured("ECHO ".repeat(each(29, 40)))
@@ -83,6 +91,12 @@ test "the rules hold at every corner of the ranges" {
   frame = Frame { width: each(1e-9, 1e9), height: each(1e-9, 1e9) }
   limits: List<headline.Positive?> = [none, 1e-9, 1e9]
   options = Options { gap: each(0.0, 1e9), max_scale: each(limits), height_weight: 1e9 }
+  finished = Options { ..options, max_gap: 1e9, placement: each(Placement.all), alignment: :right }
+  expect_rules_at_corners(frame, options)
+  expect_rules_at_corners(frame, finished)
+}
+
+fn expect_rules_at_corners(frame: Frame, options: Options) {
   extremes = extreme_words()
   for at, word in extremes {
     texts: List<List<Word>> = [[word], [word, word], [word, extremes[extremes.size - 1 - at], word]]
