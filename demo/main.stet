@@ -6,7 +6,8 @@ import ./font
 const sample = "The only thing we have to fear** is fear*** itself*"
 const margin = 32.0
 
-// Prints an SVG picture of the three best posters for a text.
+// Prints an SVG picture of the three best posters for a text. To hold a word down, give its largest
+// font size after an @, as in The@60.
 data Command {
   text: Text?,               // each * makes a word more important, and a ~ keeps two words together
   height: Positive = 560.0,  // the height of the frame, which is 400 wide
@@ -16,19 +17,34 @@ Command is cli.Cli { text as "TEXT", height as "--height" }
 
 type Wording { texts: List<Text> = [], words: List<Word> = [], phrases: List<Phrase> = [] }
 type Unreadable { word: Text }
+type BadLimit { word: Text }
 
 Unreadable is Shown {
   fn text(self) -> Text { "the demo's font can't set \"{@word}\"" }
 }
+
+BadLimit is Shown {
+  fn text(self) -> Text {
+    "the @ in \"{@word}\" has to be followed by a font size from 1e-9 to 1e9"
+  }
+}
+
+fn read_size(digits: Str) -> Positive? { Positive.of(try digits.to_float()) }
 
 fn read_wording(marked: Str) -> Wording {
   var text = Wording {}
   for group in marked.words() {
     start = text.words.size
     for word in group.split('~') {
-      letters = word.replace("*", "").upper_ascii()
+      plain = word.replace("*", "").upper_ascii()
+      (letters, limit) = plain.cut('@')
       weight = F64(1 + word.count("*"))
-      text.words.push(font.measure(letters, weight) else fail Unreadable { word })
+      var measured = font.measure(letters, weight) else fail Unreadable { word }
+      if limit is some(digits) {
+        measured.max_scale = read_size(digits) else fail BadLimit { word }
+      }
+
+      text.words.push(measured)
       text.texts.push(letters)
     }
 
@@ -39,7 +55,15 @@ fn read_wording(marked: Str) -> Wording {
 }
 
 fn arrange(text: Wording, frame: Frame) -> List<Arrangement> {
-  options = Options { count: 3, gap: 10.0, max_scale: 260.0 }
+  options = Options {
+    count: 3,
+    gap: 10.0,
+    max_gap: 40.0,
+    max_scale: 260.0,
+    placement: :middle,
+    alignment: :center,
+  }
+
   headline.arrange(text.words, frame, options, text.phrases)
 }
 
@@ -68,10 +92,9 @@ fn draw_posters(text: Wording, blocks: [Arrangement], frame: Frame) -> Html {
   var posters = List<Html>()
   for rank, block in blocks {
     left = F64(rank) * (width + margin)
-    top = margin + (frame.height - block.height) / 2.0
     posters.push("""
       <rect x="{left}" width="{width}" height="{height}" fill="#f6efe0"/>
-      <g transform="translate({left + margin} {top.to_fixed(2)})">{draw_words(text, block)}</g>
+      <g transform="translate({left + margin} {margin})">{draw_words(text, block)}</g>
       """)
   }
 

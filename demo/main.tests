@@ -27,3 +27,32 @@ test "each poster draws every word" {
   svg = draw_posters(text, arrange(text, frame), frame).text()
   expect ["<rect", ">ROCK<", ">&amp;<", ">ROLL<"].all(part => svg.count(part) == 3)
 }
+
+test "an @ gives a word its own limit" {
+  text = read_wording("The@60 Great**@92.5~Gatsby@200* tonight")
+  expect text.texts == ["THE", "GREAT", "GATSBY", "TONIGHT"]
+  expect text.words.map(word => word.max_scale else 0.0) == [60.0, 92.5, 200.0, 0.0]
+  expect text.words.map(word => F64(word.weight)) == [1.0, 3.0, 2.0, 1.0]
+}
+
+test "a limit that isn't a font size is named" {
+  word = each("a@", "a@0", "a@-5", "a@big", "a@1e10", "a@1@2")
+  expect read_wording(word) fails BadLimit { word: named } and named == word
+}
+
+test "a poster's gaps widen from 10 up to 40, and it's centered both ways" {
+  text = read_wording("The@60 Great** Gatsby**")
+  frame = Frame { width: 400.0, height: 560.0 }
+  blocks = arrange(text, frame)
+  [the, _, gatsby] = blocks[0].lines else panic("each word has a line")
+  expect blocks[0].gap == 40.0 and the.top.is_near(560.0 - gatsby.bottom, 1e-9)
+  expect the.scale == 60.0 and the.left.is_near(400.0 - the.left - the.width, 1e-9)
+
+  // The picture adds only its margin to the positions.
+  svg = draw_posters(text, blocks[..1], frame).text()
+  expect svg.contains("translate(32 32)")
+  expect svg.contains("<text x=\"{the.left.to_fixed(2)}\" y=\"{the.baseline.to_fixed(2)}\"")
+
+  snug = Frame { width: 400.0, height: blocks[0].height - 59.0 }
+  expect arrange(text, snug)[0].gap.is_near(10.5, 1e-9)
+}
