@@ -14,7 +14,8 @@ const height_parts = 1e12
 pub data Choice { start: Size, index: Size }
 
 // The estimate is the best score that it could go on to get, and is infinite if it can't fit.
-type Candidate { choice: Choice, height: F64, slack: F64, estimate: F64 }
+// The search spends most of its time moving these about, so they hold no more than they must.
+type Candidate { choice: Choice, height: F64, estimate: F64 }
 
 // Picks the drafts to keep, among those that hold one more word than any so far.
 pub fn choose(
@@ -39,7 +40,7 @@ pub fn choose(
   candidates = all_candidates(request, targets, outlook, drafts_by_end)
   hopeful = candidates.filter(each => each.estimate.is_finite())
   prove every each in hopeful { each.is_right(request, drafts_by_end) }
-  var chosen = most_promising(request, hopeful)
+  var chosen = most_promising(request, drafts_by_end, hopeful)
   prove every choice in chosen { choice.is_allowed(request, drafts_by_end) }
 
   // The shortest are kept however poor they look, since the promising ones may all turn out too
@@ -89,9 +90,9 @@ fn all_candidates(
       }
 
       height = strip.place(draft.height, request.options).bottom
-      slack = strip.slack_after(draft.slack, request.options)
+      slack = draft.next_slack(start, request.options)
       estimate = draft.cost + cost + outlook.least_cost(request, end, height, slack)
-      candidates.push(Candidate { choice: Choice { start, index }, height, slack, estimate })
+      candidates.push(Candidate { choice: Choice { start, index }, height, estimate })
     }
   }
 
@@ -101,7 +102,12 @@ fn all_candidates(
 // Drafts of the same height and slack can be finished in the same ways, so only the best `count` of
 // them can matter. Without that rule, a text whose words are all alike would fill the beam with
 // reorderings of the same lines.
-fn most_promising(request: Request, take candidates: List<Candidate>) -> Set<Choice> {
+fn most_promising(
+  request: Request,
+  drafts_by_end: [List<Draft>],
+  take candidates: List<Candidate>,
+) -> Set<Choice> {
+  proved require every each in candidates { each.choice.is_allowed(request, drafts_by_end) }
   claim every choice in result {
     any each in old candidates { each.choice == choice }
   }
@@ -128,7 +134,9 @@ fn most_promising(request: Request, take candidates: List<Candidate>) -> Set<Cho
 
     next = queue.pop(is_more_promising) else break
     parts = (next.height / frame.height * height_parts).round()
-    edit seen = seen_by_height.get_or_insert((parts.bits(), next.slack.bits()), 0)
+    Choice { start, index } = next.choice
+    slack = drafts_by_end[start][index].next_slack(start, options)
+    edit seen = seen_by_height.get_or_insert((parts.bits(), slack.bits()), 0)
     seen += 1
     if seen <= options.count { chosen.add(next.choice) }
   }

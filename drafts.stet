@@ -3,6 +3,7 @@
 import ./headline { Line, Options }
 import ./request { Request }
 import ./rules
+import ./scoring
 import ./strips { Strip }
 
 // Drafts that start alike share those lines, so adding a line doesn't copy the ones above it.
@@ -31,9 +32,16 @@ pub fn Draft.followed_by(self, strip: Strip, cost: F64, options: Options) -> Dra
   Draft {
     lines: Frozen.of(Lines.more(@lines, line)),
     height: line.bottom,
-    slack: strip.slack_after(@slack, options),
+    slack: @next_slack(strip.start, options),
     cost: @cost + cost,
   }
+}
+
+// Returns the slack that the draft will have with one more line, which begins at `start`.
+pub fn Draft.next_slack(self, start: Size, options: Options) -> F64 {
+  claim result >= 0.0
+
+  if start == 0 { 0.0 } else { @slack + scoring.slack_per_gap(options) }
 }
 
 pub fn Draft.line_list(self) -> List<Line> {

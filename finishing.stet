@@ -5,8 +5,12 @@ import ./request { Request }
 import ./strips { Strip }
 
 // Takes a block as the search stacked it, down from 0 with the ordinary gap.
-pub fn finish(block: Arrangement, request: Request) -> Arrangement {
+pub fn finish(take block: Arrangement, request: Request) -> Arrangement {
   Request { words, frame, options, .. } = request
+  if options.max_gap is none and options.placement is :top and options.alignment is :left {
+    return block
+  }
+
   sized = block.lines.map(line => strips.fit(words, line.start, line.end, frame, options))
   gap = widened_gap(sized, request)
   top = placed_top(sized, gap, request)

@@ -192,7 +192,8 @@ pub fn arrange(
   found.retain(each => each.height <= frame.height)
   found.sort_by(each => each.score)
   found.truncate(options.count)
-  finished = found.map(each => finishing.finish(each, request))
+  var finished = List<Arrangement>()
+  for each in take found { finished.push(finishing.finish(each, request)) }
   prove every each in finished {
     rules.is_ink_inside(each.lines, words, frame)
       and rules.is_ink_apart(each.lines, words, frame, options.gap)

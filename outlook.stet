@@ -11,7 +11,6 @@
 
 import ./request { Request }
 import ./scoring { Targets }
-import ./strips
 
 const bands = 2048
 
@@ -34,7 +33,7 @@ pub fn Outlook.new(request: Request, targets: Targets) -> Outlook {
   claim result.word_count() == request.words.size
 
   Request { words, frame, options, .. } = request
-  slack = strips.slack_per_gap(options) / frame.height
+  slack = scoring.slack_per_gap(options) / frame.height
   var least_costs = List.filled(words.size, List.filled(bands + 1, F64.infinity()))
   least_costs.push(List.filled(bands + 1, 0.0))
 

@@ -88,6 +88,13 @@ fn Target.cost(self, strip: Strip, log_scale: LogScale, frame: Frame) -> F64 {
   importance * error * error
 }
 
+// Returns how much each gap may widen by.
+pub fn slack_per_gap(options: Options) -> F64 {
+  claim 0.0 <= result <= 1e9
+
+  (options.max_gap else options.gap) - options.gap
+}
+
 pub fn unused_height_cost(height: F64, frame: Frame, options: Options) -> F64 {
   claim if 0.0 <= height <= frame.height { result >= 0.0 }
 

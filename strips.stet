@@ -49,7 +49,7 @@ pub fn fit(words: [Word], start: Size, end: Size, frame: Frame, options: Options
     width = width + words[at - 1].space + words[at].width
     ascent = max(ascent, words[at].ascent)
     descent = max(descent, words[at].descent)
-    limit = lower_limit(limit, words[at])
+    if words[at].max_scale is not none { limit = lower_limit(limit, words[at]) }
   }
 
   (scale, is_limited) = scale_to_fill(width, limit, frame, options)
@@ -102,19 +102,6 @@ fn scale_to_fill(width: F64, size_limit: Positive?, frame: Frame, options: Optio
 // Places the strip under the lines before it, which reach down to `above`.
 pub fn Strip.place(self, above: F64, options: Options) -> Line {
   @line_at(0.0, if @start == 0 { 0.0 } else { above + options.gap })
-}
-
-// Returns how much taller widening can make the block with this strip, given how much without it.
-pub fn Strip.slack_after(self, above: F64, options: Options) -> F64 {
-  claim if above >= 0.0 { result >= 0.0 }
-
-  if @start == 0 { 0.0 } else { above + slack_per_gap(options) }
-}
-
-pub fn slack_per_gap(options: Options) -> F64 {
-  claim 0.0 <= result <= 1e9
-
-  (options.max_gap else options.gap) - options.gap
 }
 
 pub fn Strip.line_at(self, left: F64, top: F64) -> Line {
