@@ -18,6 +18,7 @@ pub type Draft {
   pub readonly cost: F64,
 }
   claim @cost >= 0.0 and @slack >= 0.0
+  claim every line in sequence(@lines) { line.left == 0.0 }
 
 pub fn Draft.empty() -> Draft {
   Draft { lines: Frozen.of(Lines.empty), height: 0.0, slack: 0.0, cost: 0.0 }

@@ -1,55 +1,197 @@
-// Makes an arrangement that fits ready to draw, by widening its gaps and placing it in the frame.
+// Makes the arrangements that fit ready to draw, by widening their gaps and placing them.
 
-import ./headline { Arrangement, Frame, Line }
+part proofs/aligning
+
+import ./headline { Arrangement, Frame, Line, Options }
+import ./proofs/stacks { are_in_range, stacked_bottom }
 import ./request { Request }
+import ./rules
 import ./strips { Strip }
 
-// Takes a block as the search stacked it, down from 0 with the ordinary gap.
-pub fn finish(take block: Arrangement, request: Request) -> Arrangement {
-  Request { words, frame, options, .. } = request
-  if options.max_gap is none and options.placement is :top and options.alignment is :left {
-    return block
+// Takes blocks as the search stacked them, down from 0 with the ordinary gap.
+pub fn finish_all(take blocks: List<Arrangement>, request: Request) -> List<Arrangement> {
+  proved require rules.are_limits_usable(request.words, request.options)
+  proved require every block in blocks {
+    rules.is_unfinished(block, request) and block.height <= request.frame.height
   }
 
-  sized = block.lines.map(line => strips.fit(words, line.start, line.end, frame, options))
-  gap = widened_gap(sized, request)
-  top = placed_top(sized, gap, request)
-  Arrangement {
-    lines: stack(sized, top, gap, request),
-    height: bottom_of(sized, top, gap) - top,
-    gap,
-    score: block.score,
+  claim result.size == old blocks.size
+  claim every at, each in result { is_finished(each, (old blocks)[at], request) }
+
+  Request { options, .. } = request
+  if options.max_gap is none and options.placement is :top and options.alignment is :left {
+    prove every block in blocks { is_finished(block, block, request) } by {
+      needs_nothing(block, request)
+    }
+
+    return blocks
   }
+
+  blocks.map(block => finish(block, request))
+}
+
+fn finish(block: Arrangement, request: Request) -> Arrangement {
+  proved require rules.are_limits_usable(request.words, request.options)
+  proved require rules.is_unfinished(block, request) and block.height <= request.frame.height
+  claim is_finished(result, block, request)
+
+  if block.lines.is_empty() { return block }
+  sized = strips_of(block.lines, request)
+  proof stacks.matches_block(sized, block.lines, block.height, request, sized.size)
+  gap = widened_gap(sized, request.frame, request.options)
+
+  // If the gaps could still widen, the block is only short by rounding, so it has nowhere to go.
+  is_full = sized.size >= 2 and gap < (request.options.max_gap else gap)
+  top = if is_full { 0.0 } else { placed_top(sized, gap, request.frame, request.options) }
+  lines = stack(sized, top, gap, request)
+  proof stacks.is_restacked(lines, sized, block.lines, block.height, top, gap, request)
+  prove every at, line in lines { rules.is_aligned(line, request.frame, request.options) } by {
+    prove rules.is_sound_line(line, request)
+    left_is_aligned(line, sized[at], request)
+  }
+
+  spec bottom = stacked_bottom(sized, sized.size, top, gap)
+  prove 0.0 <= top <= bottom <= request.frame.height and bottom - top <= request.frame.height
+  prove if is_full { bottom - top == bottom }
+  prove rules.is_placed(sized.size, top, bottom, request.frame, request.options) by {
+    if is_full and sized.size <= rules.most_lines {
+      prove (0.0 - (request.frame.height - bottom)).abs() == request.frame.height - bottom
+    }
+  }
+
+  Arrangement { lines, height: bottom_of(sized, top, gap) - top, gap, score: block.score }
+}
+
+// Sizes the lines again, since their tops and bottoms only give their heights after rounding.
+fn strips_of(lines: [Line], request: Request) -> List<Strip> {
+  proved require rules.are_limits_usable(request.words, request.options)
+  proved require every line in lines { rules.is_sound_line(line, request) }
+  claim stacks.are_strips_of(result, lines, request) and are_in_range(result, request.frame)
+
+  Request { words, frame, options, .. } = request
+  var sized = List<Strip>()
+  for at, line in lines {
+    invariant stacks.are_strips_of(sized, lines[..at], request) and are_in_range(sized, frame)
+
+    prove rules.is_sound_line(line, request)
+    strip = strips.fit(words, line.start, line.end, frame, options)
+    prove stacks.is_strip_of(strip, line, request)
+    sized.push(strip)
+  }
+
+  sized
 }
 
 // Returns the gap that takes the block to the frame's height, or max_gap if that's less.
-fn widened_gap(sized: [Strip], request: Request) -> F64 {
-  Request { frame, options, .. } = request
+fn widened_gap(sized: [Strip], frame: Frame, options: Options) -> F64 {
+  proved require are_in_range(sized, frame)
+  proved require stacked_bottom(sized, sized.size, 0.0, options.gap) <= frame.height
+  claim options.gap <= result <= (options.max_gap else options.gap)
+  claim if sized.size < 2 { result == options.gap }
+  claim stacked_bottom(sized, sized.size, 0.0, result) <= frame.height
+  claim if 2 <= sized.size <= rules.most_lines and result < (options.max_gap else result) {
+    frame.height - stacked_bottom(sized, sized.size, 0.0, result) <= 1e-9 * frame.height
+  }
+
   max_gap = options.max_gap else return options.gap
   if sized.size < 2 { return options.gap }
   if bottom_of(sized, 0.0, max_gap) <= frame.height { return max_gap }
 
   gaps = F64(sized.size - 1)
-  room = frame.height - bottom_of(sized, 0.0, options.gap)
+  before = bottom_of(sized, 0.0, options.gap)
+  room = frame.height - before
+  proof stacks.descends(sized, sized.size, sized.size, 0.0, options.gap, frame)
+  prove 0.0 <= room <= frame.height
+  prove every extra: F64 {
+    if sized.size <= rules.most_lines and 0.0 < extra <= room - 1.2e-10 * frame.height {
+      stacked_bottom(sized, sized.size, 0.0, options.gap + extra / gaps) <= frame.height
+    }
+  } by {
+    prove 0.0 <= extra <= frame.height
+    stacks.widening_adds_up(sized, options.gap, extra, frame)
+    stacks.stays_inside(
+      before,
+      stacked_bottom(sized, sized.size, 0.0, options.gap + extra / gaps),
+      extra,
+      frame,
+    )
+  }
+
   used = usable(room, frame, extra => bottom_of(sized, 0.0, options.gap + extra / gaps))
-  options.gap + used / gaps
+  gap = options.gap + used / gaps
+  prove stacked_bottom(sized, sized.size, 0.0, gap) <= frame.height by {
+    if used == 0.0 {
+      stacks.wider_is_lower(sized, sized.size, gap, options.gap, frame)
+    }
+  }
+
+  // It fits and max_gap doesn't, so it's the narrower.
+  prove gap < max_gap by {
+    if max_gap <= gap {
+      stacks.wider_is_lower(sized, sized.size, max_gap, gap, frame)
+    }
+  }
+
+  prove if sized.size <= rules.most_lines {
+    frame.height - stacked_bottom(sized, sized.size, 0.0, gap) <= 1e-9 * frame.height
+  } by {
+    prove used >= room - 3e-10 * frame.height
+    stacks.widening_adds_up(sized, options.gap, used, frame)
+    stacks.ends_at_bottom(before, stacked_bottom(sized, sized.size, 0.0, gap), used, frame)
+  }
+
+  gap
 }
 
 // Returns where the first line starts.
-fn placed_top(sized: [Strip], gap: F64, request: Request) -> F64 {
-  Request { frame, options, .. } = request
+fn placed_top(sized: [Strip], gap: F64, frame: Frame, options: Options) -> F64 {
+  proved require are_in_range(sized, frame) and 0.0 <= gap <= 1e9 and sized.size >= 1
+  proved require stacked_bottom(sized, sized.size, 0.0, gap) <= frame.height
+  claim 0.0 <= result <= frame.height
+    and stacked_bottom(sized, sized.size, result, gap) <= frame.height
+  claim rules.is_placed(
+    sized.size,
+    result,
+    stacked_bottom(sized, sized.size, result, gap),
+    frame,
+    options,
+  )
 
-  // If the gaps could still widen, the block is only short by rounding.
-  if sized.size >= 2 and options.max_gap is some(max_gap) and gap < max_gap { return 0.0 }
-
-  room = frame.height - bottom_of(sized, 0.0, gap)
+  before = bottom_of(sized, 0.0, gap)
+  room = frame.height - before
+  proof stacks.descends(sized, sized.size, sized.size, 0.0, gap, frame)
+  prove 0.0 <= room / 2.0 <= room <= frame.height
   wanted = match options.placement {
-    :top => 0.0
+    :top => return 0.0
     :middle => room / 2.0
     :bottom => room
   }
 
-  usable(wanted, frame, top => bottom_of(sized, top, gap))
+  prove every top: F64 {
+    if sized.size <= rules.most_lines and 0.0 < top <= wanted - 1.2e-10 * frame.height {
+      stacked_bottom(sized, sized.size, top, gap) <= frame.height
+    }
+  } by {
+    prove 0.0 <= top <= room - 1.2e-10 * frame.height <= frame.height
+    stacks.moving_adds_up(sized, gap, top, frame)
+    stacks.stays_inside(before, stacked_bottom(sized, sized.size, top, gap), top, frame)
+  }
+
+  used = usable(wanted, frame, top => bottom_of(sized, top, gap))
+  prove if sized.size <= rules.most_lines { used >= wanted - 3e-10 * frame.height }
+  spec after = stacked_bottom(sized, sized.size, used, gap)
+  prove rules.is_placed(sized.size, used, after, frame, options) by {
+    stacks.moving_adds_up(sized, gap, used, frame)
+    if sized.size <= rules.most_lines {
+      if options.placement is :middle {
+        stacks.ends_in_middle(before, after, used, frame)
+      } else {
+        stacks.ends_at_bottom(before, after, used, frame)
+      }
+    }
+  }
+
+  used
 }
 
 // Returns the x at which the line starts.
@@ -66,14 +208,25 @@ fn aligned_left(strip: Strip, request: Request) -> F64 {
 // Returns how much of the room under a block it can be given, where `bottom_after` says where it
 // would then end. That's all of it, less a hair if rounding would take the block out of the frame.
 fn usable(room: F64, frame: Frame, bottom_after: pure fn(F64) -> F64) -> F64 {
+  proved require 0.0 <= room <= frame.height
+
+  spec rounds_little = every extra: F64 {
+    if 0.0 < extra <= room - 1.2e-10 * frame.height { bottom_after(extra) <= frame.height }
+  }
+
+  claim identical(result, 0.0) or (0.0 < result <= room and bottom_after(result) <= frame.height)
+  claim if rounds_little { result >= room - 3e-10 * frame.height }
+
   // The hair is counted in parts of the frame's height, and doubles with each try.
   var parts = 0
   while parts < 1 << 54 {
+    invariant 0 <= parts < 1 << 55 and if rounds_little { parts <= 2_600_000 }
     decreases (1 << 55) - parts
 
     extra = room - F64(parts) * 1e-16 * frame.height
     if extra <= 0.0 { break }
     if bottom_after(extra) <= frame.height { return extra }
+    prove if parts >= 1_250_000 { extra <= room - 1.2e-10 * frame.height }
     parts = 2 * parts + 1
   }
 
@@ -82,8 +235,12 @@ fn usable(room: F64, frame: Frame, bottom_after: pure fn(F64) -> F64) -> F64 {
 
 // Returns where the lines would end. This adds in the same order as `stack`, so they round alike.
 fn bottom_of(sized: [Strip], top: F64, gap: F64) -> F64 {
+  claim identical(result, stacked_bottom(sized, sized.size, top, gap))
+
   var bottom = top
   for at, strip in sized {
+    invariant identical(bottom, stacked_bottom(sized, at, top, gap))
+
     bottom = (if at == 0 { top } else { bottom + gap }) + strip.height
   }
 
@@ -91,11 +248,48 @@ fn bottom_of(sized: [Strip], top: F64, gap: F64) -> F64 {
 }
 
 fn stack(sized: [Strip], top: F64, gap: F64, request: Request) -> List<Line> {
+  claim result.size == sized.size
+  claim every at, line in result {
+    identical(
+      line,
+      sized[at].line_at(aligned_left(sized[at], request), stacks.stacked_top(sized, at, top, gap)),
+    )
+  }
+
   var lines = List<Line>()
-  for strip in sized {
+  for at, strip in sized {
+    invariant lines.size == at
+    invariant every i, line in lines {
+      identical(
+        line,
+        sized[i].line_at(aligned_left(sized[i], request), stacks.stacked_top(sized, i, top, gap)),
+      )
+    }
+
+    invariant if at > 0 {
+      identical(lines[at - 1].bottom, stacked_bottom(sized, at, top, gap))
+    }
+
     line_top = if lines.last() is some(above) { above.bottom + gap } else { top }
     lines.push(strip.line_at(aligned_left(strip, request), line_top))
   }
 
   lines
+}
+
+// It has the block's breaks and score, and is widened and placed as was asked.
+pub spec fn is_finished(finished: Arrangement, block: Arrangement, request: Request) -> Bool {
+  Request { frame, options, .. } = request
+  rules.is_in_frame(finished, request)
+    and rules.is_widened(finished, frame, options)
+    and rules.is_placed(
+      finished.lines.size,
+      rules.top_of(finished.lines),
+      rules.bottom_of(finished.lines),
+      frame,
+      options,
+    )
+    and (every line in finished.lines { rules.is_aligned(line, frame, options) })
+    and rules.breaks_of(finished.lines) == rules.breaks_of(block.lines)
+    and identical(finished.score, block.score)
 }

@@ -122,15 +122,29 @@ pub fn arrange(
   claim never panics except [scoring.log_of]
   claim terminates
   claim if succeeds {
+    every each in result { rules.is_in_frame(each, asked) }
+  }
+
+  claim if succeeds {
+    every each in result { rules.is_widened(each, frame, options) }
+  }
+
+  claim if succeeds {
     every each in result {
-      rules.is_block(each.lines, words.size, each.height, asked) and each.height <= frame.height
+      rules.is_placed(
+        each.lines.size,
+        rules.top_of(each.lines),
+        rules.bottom_of(each.lines),
+        frame,
+        options,
+      ) and every line in each.lines { rules.is_aligned(line, frame, options) }
     }
   }
 
   claim if succeeds {
     every each in result {
       rules.is_ink_inside(each.lines, words, frame)
-        and rules.is_ink_apart(each.lines, words, frame, options.gap)
+        and rules.is_ink_apart(each.lines, words, frame, each.gap)
     }
   }
 
@@ -179,7 +193,11 @@ pub fn arrange(
   }
 
   request = Request { words, phrases, frame, options }
-  if request.first_limit_too_small() is some(at) { fail :limit_too_small(at) }
+  if request.first_limit_too_small() is some(at) {
+    proof widths.limit_rules_out_every_way(at, request)
+    fail :limit_too_small(at)
+  }
+
   if request.first_too_wide() is some(run) {
     proof widths.rules_out_every_way(run, request)
     fail :too_wide(run)
@@ -192,13 +210,18 @@ pub fn arrange(
   found.retain(each => each.height <= frame.height)
   found.sort_by(each => each.score)
   found.truncate(options.count)
-  var finished = List<Arrangement>()
-  for each in take found { finished.push(finishing.finish(each, request)) }
+  prove rules.have_different_breaks(found)
+  prove every each in found { each.score >= 0.0 }
+  finished = finishing.finish_all(found, request)
   prove every each in finished {
     rules.is_ink_inside(each.lines, words, frame)
-      and rules.is_ink_apart(each.lines, words, frame, options.gap)
+      and rules.is_ink_apart(each.lines, words, frame, each.gap)
   } by {
-    ink.stays_in_place(each.lines, each.height, request)
+    ink.stays_in_place(each, request)
+  }
+
+  prove every each in finished { rules.keeps_own_limits(each.lines, words) } by {
+    widths.words_keep_their_limits(each.lines, request)
   }
 
   finished

@@ -111,7 +111,12 @@ pub spec fn line_height(
   frame: Frame,
   options: Options,
 ) -> F64 {
-  claim if 0 <= start < end <= words.size { 0.0 <= result <= 1e29 }
+  claim if 0 <= start < end <= words.size { 0.0 <= result <= 1e29 } by {
+    prove natural_ascent(words, start, end) >= words[start].ascent
+    prove natural_descent(words, start, end) >= words[start].descent
+    prove 1e-9 <= natural_ascent(words, start, end) + natural_descent(words, start, end) <= 2e9
+    prove 1e-40 <= line_scale(words, start, end, frame, options) <= 1e19
+  }
 
   (natural_ascent(words, start, end) + natural_descent(words, start, end))
     * line_scale(words, start, end, frame, options)
@@ -158,20 +163,87 @@ pub spec fn is_sound_line(line: Line, request: Request) -> Bool {
     and every phrase in phrases { line.end <= phrase.start or line.end >= phrase.end }
 }
 
-// The lines hold the first `end` words, once each and in order. They're stacked from 0 down to
-// `height`, with the gap between them.
-pub spec fn is_block(lines: [Line], end: Int, height: F64, request: Request) -> Bool {
-  last = lines.last() else return end == 0 and height == 0.0
+// The lines hold the first `end` words, once each and in order. They're stacked from `top` down to
+// `bottom`, with `gap` between them.
+pub spec fn is_stack(
+  lines: [Line],
+  end: Int,
+  top: F64,
+  gap: F64,
+  bottom: F64,
+  request: Request,
+) -> Bool {
+  last = lines.last() else return end == 0 and bottom == top
   lines[0].start == 0
-    and lines[0].top == 0.0
+    and lines[0].top == top
     and last.end == end
-    and last.bottom == height
+    and last.bottom == bottom
     and (every line in lines {
-      is_sound_line(line, request) and 0.0 <= line.top <= line.bottom <= height
+      is_sound_line(line, request) and 0.0 <= line.top <= line.bottom <= bottom
     })
     and every i in 1..lines.size {
-      lines[i].start == lines[i - 1].end
-        and lines[i].top == lines[i - 1].bottom + request.options.gap
+      lines[i].start == lines[i - 1].end and lines[i].top == lines[i - 1].bottom + gap
+    }
+}
+
+// The lines are stacked from 0 with the ordinary gap, which is what decides whether they fit.
+pub spec fn is_block(lines: [Line], end: Int, height: F64, request: Request) -> Bool {
+  is_stack(lines, end, 0.0, request.options.gap, height, request)
+}
+
+// The arrangement is as the search leaves it, before it's widened or placed.
+pub spec fn is_unfinished(arrangement: Arrangement, request: Request) -> Bool {
+  is_block(arrangement.lines, request.words.size, arrangement.height, request)
+    and arrangement.gap == request.options.gap
+    and every line in arrangement.lines { line.left == 0.0 }
+}
+
+// The arrangement stacks all the words inside the frame, with the gap and height that it reports.
+pub spec fn is_in_frame(arrangement: Arrangement, request: Request) -> Bool {
+  Arrangement { lines, gap, height, .. } = arrangement
+  is_stack(lines, request.words.size, top_of(lines), gap, bottom_of(lines), request)
+    and bottom_of(lines) <= request.frame.height
+    and height == bottom_of(lines) - top_of(lines)
+    and height <= request.frame.height
+}
+
+pub spec fn top_of(lines: [Line]) -> F64 { lines.first()?.top else 0.0 }
+
+pub spec fn bottom_of(lines: [Line]) -> F64 { lines.last()?.bottom else 0.0 }
+
+// Rounding adds up from line to line, so the claims on how near a block comes to the frame's bottom
+// are for blocks of up to this many. The code has no such limit.
+pub const most_lines = 10_000
+
+// The gap is in the caller's range. If it stopped below max_gap, the block fills the frame.
+pub spec fn is_widened(arrangement: Arrangement, frame: Frame, options: Options) -> Bool {
+  Arrangement { lines, gap, height, .. } = arrangement
+  options.gap <= gap <= (options.max_gap else options.gap)
+    and (if lines.size < 2 { gap == options.gap })
+    and if 2 <= lines.size <= most_lines and options.max_gap is some(widest) and gap < widest {
+      frame.height - height <= 1e-9 * frame.height
+    }
+}
+
+// The room that so many lines leave is below them, above them or half on each side, as was asked.
+pub spec fn is_placed(count: Int, top: F64, bottom: F64, frame: Frame, options: Options) -> Bool {
+  below = frame.height - bottom
+  match options.placement {
+    :top => top == 0.0
+    :middle => if 1 <= count <= most_lines { (top - below).abs() <= 1e-9 * frame.height }
+    :bottom => if 1 <= count <= most_lines { below <= 1e-9 * frame.height }
+  }
+}
+
+// A marked line is where it was asked to be, and no line sticks out at either side.
+pub spec fn is_aligned(line: Line, frame: Frame, options: Options) -> Bool {
+  right = frame.width - line.width - line.left
+  line.left >= 0.0
+    and line.left + line.width - frame.width <= 1e-12 * frame.width
+    and match if line.is_limited { options.alignment } else { :left } {
+      :left => line.left == 0.0
+      :center => (line.left - right).abs() <= 1e-12 * frame.width
+      :right => right <= 1e-12 * frame.width
     }
 }
 
@@ -229,14 +301,12 @@ pub spec fn have_different_breaks(arrangements: [Arrangement]) -> Bool {
 
 // The lines are a way to set the whole text, if the frame is tall enough.
 pub spec fn is_way(lines: [Line], request: Request) -> Bool {
-  is_block(lines, request.words.size, height_of(lines), request)
+  is_block(lines, request.words.size, bottom_of(lines), request)
 }
-
-pub spec fn height_of(lines: [Line]) -> F64 { lines.last()?.bottom else 0.0 }
 
 pub spec fn can_fit(request: Request) -> Bool {
   any lines: List<Line> {
-    is_way(lines, request) and height_of(lines) <= request.frame.height
+    is_way(lines, request) and bottom_of(lines) <= request.frame.height
   }
 }
 
@@ -303,8 +373,8 @@ pub spec fn bottom_under(request: Request, above: F64, start: Int, end: Int) -> 
 
 // Some way to set the text is just this tall, and none is shorter.
 pub spec fn is_least_height(height: F64, request: Request) -> Bool {
-  (any lines: List<Line> { is_way(lines, request) and height_of(lines) == height })
+  (any lines: List<Line> { is_way(lines, request) and bottom_of(lines) == height })
     and every lines: List<Line> {
-      if is_way(lines, request) { height <= height_of(lines) }
+      if is_way(lines, request) { height <= bottom_of(lines) }
     }
 }

@@ -16,12 +16,10 @@ import ./scoring { Targets }
 // Returns arrangements of all the words, in no order, stacked down from 0 with the ordinary gap.
 // Some may be taller than the frame.
 pub fn arrangements(request: Request) -> List<Arrangement> {
+  proved require rules.are_limits_usable(request.words, request.options)
   proved require rules.do_runs_fit(request, request.words.size)
   proved require rules.is_between_phrases(request, request.words.size)
-  claim every each in result {
-    rules.is_block(each.lines, request.words.size, each.height, request)
-  }
-
+  claim every each in result { rules.is_unfinished(each, request) }
   claim rules.have_different_breaks(result)
   claim every each in result {
     if each.height <= request.frame.height { each.score >= 0.0 }
@@ -30,7 +28,7 @@ pub fn arrangements(request: Request) -> List<Arrangement> {
   claim result.size >= 1
   claim every lines: List<Line> {
     if rules.is_way(lines, request) {
-      any each in result { each.height <= rules.height_of(lines) }
+      any each in result { each.height <= rules.bottom_of(lines) }
     }
   }
 
@@ -81,6 +79,7 @@ fn next_drafts(
   spec end = drafts_by_end.size
 
   proved require targets.word_count() == outlook.word_count() == request.words.size
+  proved require rules.are_limits_usable(request.words, request.options)
   proved require 1 <= end <= request.words.size and rules.do_runs_fit(request, request.words.size)
   proved require every at, drafts in drafts_by_end { are_sound(drafts, at, request) }
   proved require every drafts in drafts_by_end { are_different(drafts) }
@@ -119,6 +118,7 @@ fn build(
   drafts_by_end: [List<Draft>],
   choices: Set<Choice>,
 ) -> List<Draft> {
+  proved require rules.are_limits_usable(request.words, request.options)
   proved require request.may_break(drafts_by_end.size)
   proved require every end, drafts in drafts_by_end { are_sound(drafts, end, request) }
   proved require every drafts in drafts_by_end { are_different(drafts) }
@@ -156,6 +156,7 @@ fn build(
 
 // Adds words[start..end] to the draft as a new line.
 fn extend(request: Request, targets: Targets, draft: Draft, start: Size, end: Size) -> Draft {
+  proved require rules.are_limits_usable(request.words, request.options)
   proved require draft.is_sound(start, request) and request.may_break(end)
   proved require start < end <= request.words.size == targets.word_count()
   proved require rules.is_large_enough(request, start, end)

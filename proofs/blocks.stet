@@ -18,27 +18,39 @@ pub proof fn one_less_line(lines: [Line], end: Int, height: F64, request: Reques
 
   spec above = lines[..lines.size - 1]
   spec last = lines[lines.size - 1]
-  claim rules.is_block(above, last.start, rules.height_of(above), request)
+  claim rules.is_block(above, last.start, rules.bottom_of(above), request)
   claim last.start < end <= request.words.size and rules.is_between_phrases(request, end)
   claim rules.is_large_enough(request, last.start, end)
-  claim height == rules.bottom_under(request, rules.height_of(above), last.start, end)
+  claim height == rules.bottom_under(request, rules.bottom_of(above), last.start, end)
 
-  if lines.size > 1 { lines_descend(lines, end, height, request, lines.size - 2) }
+  if lines.size > 1 {
+    lines_descend(lines, end, 0.0, request.options.gap, height, request, lines.size - 2)
+  }
 
   // The two tops are equal, but may be zeros of different signs.
-  spec top = if last.start == 0 { 0.0 } else { rules.height_of(above) + request.options.gap }
+  spec top = if last.start == 0 { 0.0 } else { rules.bottom_of(above) + request.options.gap }
   spec tall = rules.line_height(request.words, last.start, end, request.frame, request.options)
   prove last.top + tall == top + tall
 }
 
-pub proof fn lines_descend(lines: [Line], end: Int, height: F64, request: Request, j: Int) {
-  require rules.is_block(lines, end, height, request), 0 <= j < lines.size
+pub proof fn lines_descend(
+  lines: [Line],
+  end: Int,
+  top: F64,
+  gap: F64,
+  bottom: F64,
+  request: Request,
+  j: Int,
+) {
+  require rules.is_stack(lines, end, top, gap, bottom, request),
+    0.0 <= gap <= 1e9,
+    0 <= j < lines.size
   decreases j
-  claim every i in 0..j { lines[i].bottom + request.options.gap <= lines[j].top }
+  claim every i in 0..j { lines[i].bottom + gap <= lines[j].top }
   claim every i in 0..j + 1 { lines[i].bottom <= lines[j].bottom }
 
   if j > 0 {
-    lines_descend(lines, end, height, request, j - 1)
+    lines_descend(lines, end, top, gap, bottom, request, j - 1)
     prove lines[j - 1].top <= lines[j - 1].bottom <= lines[j].top
   }
 }

@@ -5,15 +5,15 @@ import ../beam { Choice }
 import ../drafts { Draft }
 import ../headline { Line }
 import ../request { Request }
-import ../rules { height_of }
+import ../rules { bottom_of }
 
 // No way to set the first `end` words is shorter than all of these drafts.
 pub spec fn has_shortest(drafts: [Draft], end: Int, request: Request) -> Bool {
   opaque
 
   every lines: List<Line> {
-    if rules.is_block(lines, end, height_of(lines), request) {
-      any draft in drafts { draft.height <= height_of(lines) }
+    if rules.is_block(lines, end, bottom_of(lines), request) {
+      any draft in drafts { draft.height <= bottom_of(lines) }
     }
   }
 }
@@ -37,8 +37,8 @@ pub proof fn one_more_word(built: [Draft], drafts_by_end: [List<Draft>], request
   claim has_shortest(built, drafts_by_end.size, request)
 
   prove every lines: List<Line> {
-    if rules.is_block(lines, drafts_by_end.size, height_of(lines), request) {
-      any draft in built { draft.height <= height_of(lines) }
+    if rules.is_block(lines, drafts_by_end.size, bottom_of(lines), request) {
+      any draft in built { draft.height <= bottom_of(lines) }
     }
   } by {
     is_matched(lines, built, drafts_by_end, request)
@@ -53,25 +53,25 @@ proof fn is_matched(lines: [Line], built: [Draft], drafts_by_end: [List<Draft>],
     keeps_shortest(built, drafts_by_end, request)
   }
 
-  require rules.is_block(lines, drafts_by_end.size, height_of(lines), request)
-  claim any draft in built { draft.height <= height_of(lines) }
+  require rules.is_block(lines, drafts_by_end.size, bottom_of(lines), request)
+  claim any draft in built { draft.height <= bottom_of(lines) }
 
-  blocks.one_less_line(lines, drafts_by_end.size, height_of(lines), request)
+  blocks.one_less_line(lines, drafts_by_end.size, bottom_of(lines), request)
   above = lines[..lines.size - 1]
   start = lines[lines.size - 1].start
   prove has_shortest(drafts_by_end[start], start, request)
-  prove any draft in drafts_by_end[start] { draft.height <= height_of(above) }
-  if drafts_by_end[start].find_where(draft => draft.height <= height_of(above)) is some(index) {
+  prove any draft in drafts_by_end[start] { draft.height <= bottom_of(above) }
+  if drafts_by_end[start].find_where(draft => draft.height <= bottom_of(above)) is some(index) {
     choice = Choice { start, index }
     prove choice.is_allowed(request, drafts_by_end)
     lower_stays_lower(
       request,
       drafts_by_end[start][index].height,
-      height_of(above),
+      bottom_of(above),
       start,
       drafts_by_end.size,
     )
-    prove choice.height(request, drafts_by_end) <= height_of(lines)
+    prove choice.height(request, drafts_by_end) <= bottom_of(lines)
   }
 }
 

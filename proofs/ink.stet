@@ -1,31 +1,42 @@
 // Shows that if a block's lines fit the frame, then so does their words' ink.
 
 import ./blocks
-import ../headline { Frame, Line, Word }
+import ../headline { Arrangement, Frame, Line, Word }
 import ../request { Request }
 import ../rules { ink_bottom, ink_top, rounding }
 
-pub proof fn stays_in_place(lines: [Line], height: F64, request: Request) {
-  require rules.is_block(lines, request.words.size, height, request), height <= request.frame.height
+pub proof fn stays_in_place(arrangement: Arrangement, request: Request) {
+  require rules.is_in_frame(arrangement, request), 0.0 <= arrangement.gap <= 1e9
+
+  spec lines = arrangement.lines
+  spec gap = arrangement.gap
   claim rules.is_ink_inside(lines, request.words, request.frame)
-  claim rules.is_ink_apart(lines, request.words, request.frame, request.options.gap)
+  claim rules.is_ink_apart(lines, request.words, request.frame, gap)
 
   prove every line in lines { holds_its_ink(line, request) } by {
     line_holds_its_ink(line, request)
   }
 
   prove every j in 0..lines.size {
-    every i in 0..j { lines[i].bottom + request.options.gap <= lines[j].top }
+    every i in 0..j { lines[i].bottom + gap <= lines[j].top }
   } by {
-    blocks.lines_descend(lines, request.words.size, height, request, j)
+    blocks.lines_descend(
+      lines,
+      request.words.size,
+      rules.top_of(lines),
+      gap,
+      rules.bottom_of(lines),
+      request,
+      j,
+    )
   }
 
   prove every j, lower in lines {
     every i in 0..j {
-      rules.is_clear_of(lines[i], lower, request.words, request.frame, request.options.gap)
+      rules.is_clear_of(lines[i], lower, request.words, request.frame, gap)
     }
   } by {
-    lines_are_clear(lines[i], lower, request)
+    lines_are_clear(lines[i], lower, gap, request)
   }
 }
 
@@ -38,10 +49,10 @@ spec fn holds_its_ink(line: Line, request: Request) -> Bool {
   }
 }
 
-proof fn lines_are_clear(upper: Line, lower: Line, request: Request) {
+proof fn lines_are_clear(upper: Line, lower: Line, gap: F64, request: Request) {
   require holds_its_ink(upper, request), holds_its_ink(lower, request)
-  require upper.bottom + request.options.gap <= lower.top
-  claim rules.is_clear_of(upper, lower, request.words, request.frame, request.options.gap)
+  require 0.0 <= gap <= 1e9, upper.bottom + gap <= lower.top
+  claim rules.is_clear_of(upper, lower, request.words, request.frame, gap)
 }
 
 proof fn line_holds_its_ink(line: Line, request: Request) {

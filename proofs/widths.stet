@@ -1,11 +1,13 @@
-// Shows that a run of words which is too wide for a line of its own is too wide for any line.
+// Shows that a run of words which is too wide for a line of its own is too wide for any line, and
+// that no line can hold a word whose limit is too small.
 
 import ../headline { Line, Phrase, Word }
 import ../request { Request }
 import ../rules { natural_width }
 
 pub proof fn rules_out_every_way(run: Phrase, request: Request) {
-  require rules.is_first_too_wide(run, request)
+  require rules.is_first_too_wide(run, request),
+    rules.are_limits_usable(request.words, request.options)
   claim rules.has_no_way(request)
 
   prove every lines: List<Line> { not rules.is_way(lines, request) } by {
@@ -15,6 +17,7 @@ pub proof fn rules_out_every_way(run: Phrase, request: Request) {
 
 // A line that got past the run's start would have to hold all of it.
 proof fn no_line_reaches(run: Phrase, lines: [Line], at: Int, request: Request) {
+  require rules.are_limits_usable(request.words, request.options)
   require rules.is_first_too_wide(run, request), rules.is_way(lines, request), 0 <= at < lines.size
   decreases at
   claim lines[at].end <= run.start
@@ -39,7 +42,8 @@ proof fn wider_is_smaller(
   require 0 <= start <= inner_start < inner_end <= end <= request.words.size
   require natural_width(request.words, inner_start, inner_end)
     <= natural_width(request.words, start, end)
-  require rules.is_large_enough(request, start, end)
+  require rules.is_large_enough(request, start, end),
+    rules.are_limits_usable(request.words, request.options)
   claim rules.is_large_enough(request, inner_start, inner_end)
 
   // A line can be large enough by the quotient or by the product, and rounding keeps both in order.
@@ -64,5 +68,39 @@ proof fn more_words_are_wider(
     more_words_are_wider(words, start, inner_start, inner_end, end - 1)
   } else if inner_start + 1 < end {
     more_words_are_wider(words, start, inner_start, end - 1, end - 1)
+  }
+}
+
+pub proof fn limit_rules_out_every_way(word: Int, request: Request) {
+  require 0 <= word < request.words.size,
+    rules.is_limit_too_small(request.words[word], request.options)
+  claim rules.has_no_way(request)
+
+  prove every lines: List<Line> { not rules.is_way(lines, request) } by {
+    if rules.is_way(lines, request) { no_line_holds(word, lines, lines.size - 1, request) }
+  }
+}
+
+// A line that held the word would be at most its limit, and at least min_scale.
+proof fn no_line_holds(word: Int, lines: [Line], at: Int, request: Request) {
+  require 0 <= word < request.words.size,
+    rules.is_limit_too_small(request.words[word], request.options)
+  require rules.is_way(lines, request), 0 <= at < lines.size
+  decreases at
+  claim lines[at].end <= word
+
+  if at > 0 { no_line_holds(word, lines, at - 1, request) }
+  prove rules.is_sound_line(lines[at], request) and lines[at].start <= word
+}
+
+pub proof fn words_keep_their_limits(lines: [Line], request: Request) {
+  require every line in lines { rules.is_sound_line(line, request) }
+  claim rules.keeps_own_limits(lines, request.words)
+
+  prove every line in lines { rules.keeps_own_limits([line], request.words) } by {
+    prove rules.is_sound_line(line, request)
+    prove rules.line_limit(request.words, line.start, line.end, request.options) is none
+      or line.scale
+        <= (rules.line_limit(request.words, line.start, line.end, request.options) else 0.0)
   }
 }
