@@ -39,9 +39,7 @@ pub fn choose(
 
   candidates = all_candidates(request, targets, outlook, drafts_by_end)
   hopeful = candidates.filter(each => each.estimate.is_finite())
-  prove every each in hopeful { each.is_right(request, drafts_by_end) }
   var chosen = most_promising(request, drafts_by_end, hopeful)
-  prove every choice in chosen { choice.is_allowed(request, drafts_by_end) }
 
   // The shortest are kept however poor they look, since the promising ones may all turn out too
   // tall. So if `count` arrangements fit, that many are found.

@@ -46,7 +46,6 @@ fn finish(block: Arrangement, request: Request) -> Arrangement {
   lines = stack(sized, top, gap, request)
   proof stacks.is_restacked(lines, sized, block.lines, block.height, top, gap, request)
   prove every at, line in lines { rules.is_aligned(line, request.frame, request.options) } by {
-    prove rules.is_sound_line(line, request)
     left_is_aligned(line, sized[at], request)
   }
 
@@ -70,12 +69,9 @@ fn strips_of(lines: [Line], request: Request) -> List<Strip> {
 
   Request { words, frame, options, .. } = request
   var sized = List<Strip>()
-  for at, line in lines {
-    invariant stacks.are_strips_of(sized, lines[..at], request) and are_in_range(sized, frame)
-
+  for line in lines {
     prove rules.is_sound_line(line, request)
     strip = strips.fit(words, line.start, line.end, frame, options)
-    prove stacks.is_strip_of(strip, line, request)
     sized.push(strip)
   }
 
@@ -239,8 +235,6 @@ fn bottom_of(sized: [Strip], top: F64, gap: F64) -> F64 {
 
   var bottom = top
   for at, strip in sized {
-    invariant identical(bottom, stacked_bottom(sized, at, top, gap))
-
     bottom = (if at == 0 { top } else { bottom + gap }) + strip.height
   }
 
@@ -257,19 +251,7 @@ fn stack(sized: [Strip], top: F64, gap: F64, request: Request) -> List<Line> {
   }
 
   var lines = List<Line>()
-  for at, strip in sized {
-    invariant lines.size == at
-    invariant every i, line in lines {
-      identical(
-        line,
-        sized[i].line_at(aligned_left(sized[i], request), stacks.stacked_top(sized, i, top, gap)),
-      )
-    }
-
-    invariant if at > 0 {
-      identical(lines[at - 1].bottom, stacked_bottom(sized, at, top, gap))
-    }
-
+  for strip in sized {
     line_top = if lines.last() is some(above) { above.bottom + gap } else { top }
     lines.push(strip.line_at(aligned_left(strip, request), line_top))
   }

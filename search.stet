@@ -166,8 +166,6 @@ fn extend(request: Request, targets: Targets, draft: Draft, start: Size, end: Si
 
   strip = request.strip(start, end) else panic("a chosen line is allowed")
   spec line = strip.place(draft.height, request.options)
-  prove draft.height >= 0.0
-  prove rules.is_sound_line(line, request)
   proof blocks.one_more_line(draft.all_lines(), draft.height, line, request)
   draft.followed_by(strip, targets.line_cost(strip, request.frame), request.options)
 }

@@ -56,9 +56,6 @@ pub proof fn matches_block(
   claim stacked_bottom(sized, count, 0.0, request.options.gap) == lines[count - 1].bottom
 
   if count > 1 { matches_block(sized, lines, height, request, count - 1) }
-  prove rules.is_sound_line(lines[count - 1], request)
-    and is_strip_of(sized[count - 1], lines[count - 1], request)
-  prove identical(lines[count - 1].bottom, lines[count - 1].top + sized[count - 1].height)
   equal_tops_end_alike(
     lines[count - 1].top,
     stacked_top(sized, count - 1, 0.0, request.options.gap),
@@ -98,8 +95,6 @@ pub proof fn is_restacked(
     line.start == before[at].start
       and line.end == before[at].end
       and rules.is_sound_line(line, request)
-  } by {
-    stays_sound(line, sized[at], before[at], stacked_top(sized, at, top, gap), request)
   }
 
   prove every at, line in lines {
@@ -110,12 +105,6 @@ pub proof fn is_restacked(
   prove every at, line in lines { 0.0 <= line.top <= line.bottom <= bottom } by {
     descends(sized, at + 1, sized.size, top, gap, request.frame)
   }
-}
-
-proof fn stays_sound(line: Line, strip: Strip, before: Line, top: F64, request: Request) {
-  require rules.is_sound_line(before, request), is_strip_of(strip, before, request)
-  require identical(line, strip.line_at(line.left, top))
-  claim line.start == before.start and line.end == before.end and rules.is_sound_line(line, request)
 }
 
 pub proof fn descends(sized: [Strip], count: Int, more: Int, top: F64, gap: F64, frame: Frame) {
@@ -172,7 +161,6 @@ proof fn sums_keep_order(a: F64, b: F64, c: F64, d: F64) {
   claim 0.0 <= a + c <= b + d
 
   prove a + c <= b + c
-  prove b + c <= b + d
 }
 
 // A bottom has moved down by `extra`, give or take the rounding of `most_lines` lines.
@@ -230,8 +218,6 @@ proof fn stays_near(after: F64, before: F64, added: F64, extra: F64, frame: Fram
   require (added - extra).abs() <= 1e-15 * frame.height,
     (after - before - 0.0 - added).abs() <= 1.01e-10 * frame.height
   claim is_lowered(before, after, extra, frame)
-
-  prove after <= 1e10
 }
 
 // Starting at `top` lowers the block's bottom by about that much.

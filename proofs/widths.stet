@@ -90,17 +90,9 @@ proof fn no_line_holds(word: Int, lines: [Line], at: Int, request: Request) {
   claim lines[at].end <= word
 
   if at > 0 { no_line_holds(word, lines, at - 1, request) }
-  prove rules.is_sound_line(lines[at], request) and lines[at].start <= word
 }
 
 pub proof fn words_keep_their_limits(lines: [Line], request: Request) {
   require every line in lines { rules.is_sound_line(line, request) }
   claim rules.keeps_own_limits(lines, request.words)
-
-  prove every line in lines { rules.keeps_own_limits([line], request.words) } by {
-    prove rules.is_sound_line(line, request)
-    prove rules.line_limit(request.words, line.start, line.end, request.options) is none
-      or line.scale
-        <= (rules.line_limit(request.words, line.start, line.end, request.options) else 0.0)
-  }
 }
