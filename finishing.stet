@@ -1,6 +1,6 @@
 // Makes the arrangements that fit ready to draw, by widening their gaps and placing them.
 
-part proofs/aligning
+part proofs/aligning, proofs/filling
 
 import ./headline { Arrangement, Frame, Line, Options }
 import ./proofs/stacks { are_in_range, stacked_bottom }
@@ -51,11 +51,8 @@ fn finish(block: Arrangement, request: Request) -> Arrangement {
 
   spec bottom = stacked_bottom(sized, sized.size, top, gap)
   prove 0.0 <= top <= bottom <= request.frame.height and bottom - top <= request.frame.height
-  prove if is_full { bottom - top == bottom }
-  prove rules.is_placed(sized.size, top, bottom, request.frame, request.options) by {
-    if is_full and sized.size <= rules.most_lines {
-      prove (0.0 - (request.frame.height - bottom)).abs() == request.frame.height - bottom
-    }
+  if is_full {
+    proof full_block_is_placed(sized.size, bottom, request.frame, request.options)
   }
 
   Arrangement { lines, height: bottom_of(sized, top, gap) - top, gap, score: block.score }
@@ -71,8 +68,7 @@ fn strips_of(lines: [Line], request: Request) -> List<Strip> {
   var sized = List<Strip>()
   for line in lines {
     prove rules.is_sound_line(line, request)
-    strip = strips.fit(words, line.start, line.end, frame, options)
-    sized.push(strip)
+    sized.push(strips.fit(words, line.start, line.end, frame, options))
   }
 
   sized
@@ -94,49 +90,11 @@ fn widened_gap(sized: [Strip], frame: Frame, options: Options) -> F64 {
   if bottom_of(sized, 0.0, max_gap) <= frame.height { return max_gap }
 
   gaps = F64(sized.size - 1)
-  before = bottom_of(sized, 0.0, options.gap)
-  room = frame.height - before
-  proof stacks.descends(sized, sized.size, sized.size, 0.0, options.gap, frame)
-  prove 0.0 <= room <= frame.height
-  prove every extra: F64 {
-    if sized.size <= rules.most_lines and 0.0 < extra <= room - 1.2e-10 * frame.height {
-      stacked_bottom(sized, sized.size, 0.0, options.gap + extra / gaps) <= frame.height
-    }
-  } by {
-    prove 0.0 <= extra <= frame.height
-    stacks.widening_adds_up(sized, options.gap, extra, frame)
-    stacks.stays_inside(
-      before,
-      stacked_bottom(sized, sized.size, 0.0, options.gap + extra / gaps),
-      extra,
-      frame,
-    )
-  }
-
+  room = frame.height - bottom_of(sized, 0.0, options.gap)
+  proof widening_rounds_little(sized, options.gap, frame)
   used = usable(room, frame, extra => bottom_of(sized, 0.0, options.gap + extra / gaps))
-  gap = options.gap + used / gaps
-  prove stacked_bottom(sized, sized.size, 0.0, gap) <= frame.height by {
-    if used == 0.0 {
-      stacks.wider_is_lower(sized, sized.size, gap, options.gap, frame)
-    }
-  }
-
-  // It fits and max_gap doesn't, so it's the narrower.
-  prove gap < max_gap by {
-    if max_gap <= gap {
-      stacks.wider_is_lower(sized, sized.size, max_gap, gap, frame)
-    }
-  }
-
-  prove if sized.size <= rules.most_lines {
-    frame.height - stacked_bottom(sized, sized.size, 0.0, gap) <= 1e-9 * frame.height
-  } by {
-    prove used >= room - 3e-10 * frame.height
-    stacks.widening_adds_up(sized, options.gap, used, frame)
-    stacks.ends_at_bottom(before, stacked_bottom(sized, sized.size, 0.0, gap), used, frame)
-  }
-
-  gap
+  proof widening_fills_frame(sized, options.gap, max_gap, used, frame)
+  options.gap + used / gaps
 }
 
 // Returns where the first line starts.
@@ -153,40 +111,16 @@ fn placed_top(sized: [Strip], gap: F64, frame: Frame, options: Options) -> F64 {
     options,
   )
 
-  before = bottom_of(sized, 0.0, gap)
-  room = frame.height - before
-  proof stacks.descends(sized, sized.size, sized.size, 0.0, gap, frame)
-  prove 0.0 <= room / 2.0 <= room <= frame.height
+  room = frame.height - bottom_of(sized, 0.0, gap)
   wanted = match options.placement {
     :top => return 0.0
     :middle => room / 2.0
     :bottom => room
   }
 
-  prove every top: F64 {
-    if sized.size <= rules.most_lines and 0.0 < top <= wanted - 1.2e-10 * frame.height {
-      stacked_bottom(sized, sized.size, top, gap) <= frame.height
-    }
-  } by {
-    prove 0.0 <= top <= room - 1.2e-10 * frame.height <= frame.height
-    stacks.moving_adds_up(sized, gap, top, frame)
-    stacks.stays_inside(before, stacked_bottom(sized, sized.size, top, gap), top, frame)
-  }
-
+  proof moving_rounds_little(sized, gap, wanted, frame)
   used = usable(wanted, frame, top => bottom_of(sized, top, gap))
-  prove if sized.size <= rules.most_lines { used >= wanted - 3e-10 * frame.height }
-  spec after = stacked_bottom(sized, sized.size, used, gap)
-  prove rules.is_placed(sized.size, used, after, frame, options) by {
-    stacks.moving_adds_up(sized, gap, used, frame)
-    if sized.size <= rules.most_lines {
-      if options.placement is :middle {
-        stacks.ends_in_middle(before, after, used, frame)
-      } else {
-        stacks.ends_at_bottom(before, after, used, frame)
-      }
-    }
-  }
-
+  proof moving_places_block(sized, gap, wanted, used, frame, options)
   used
 }
 
@@ -206,6 +140,7 @@ fn aligned_left(strip: Strip, request: Request) -> F64 {
 fn usable(room: F64, frame: Frame, bottom_after: pure fn(F64) -> F64) -> F64 {
   proved require 0.0 <= room <= frame.height
 
+  // If rounding only matters very near the frame's bottom, the hair is a thin one.
   spec rounds_little = every extra: F64 {
     if 0.0 < extra <= room - 1.2e-10 * frame.height { bottom_after(extra) <= frame.height }
   }
