@@ -1,5 +1,5 @@
 # headline
-Breaks a short text into lines that are each scaled to the full width of a frame, so that the words form a solid block, as on a poster. You give it measured words, their weights, phrases to keep together and a frame. It chooses breaks that make the important words large and bring the block near the frame's height, and returns the best few arrangements. It knows nothing of fonts, and draws nothing.
+Breaks a short text into lines that are each scaled to the full width of a frame, so that the words form a solid block, as on a poster. You give it measured words, their weights, phrases to keep together and a frame. It chooses breaks that make the important words large and bring the block near the frame's height, and returns the best few arrangements, ready to draw. It knows nothing of fonts, and draws nothing.
 
 Add it with `stet add DIR posters/headline`, where DIR is this folder.
 
@@ -33,56 +33,93 @@ LOVE: size 137.9, baseline 181.1
 NEW YORK: size 66.1, baseline 239.3
 ```
 
-For a picture, build the demo. It draws the three best posters for a text, in which each `*` adds weight to a word and a `~` keeps two words together.
+This request finishes a poster. It holds THE down to a size of 60, widens the gaps from 10 up to 40, and centers the block and its short line.
+
+```stet
+import posters/headline { Frame, Options, Word }
+
+fn main() {
+  texts = ["THE", "GREAT", "GATSBY"]
+  words = [
+    Word { width: 2.2, space: 0.35, ascent: 0.73, descent: 0.0, max_scale: 60.0 },
+    Word { width: 3.7, space: 0.35, ascent: 0.73, descent: 0.0, weight: 3.0 },
+    Word { width: 4.5, space: 0.35, ascent: 0.73, descent: 0.0, weight: 3.0 },
+  ]
+
+  options = Options { gap: 10.0, max_gap: 40.0, placement: :middle, alignment: :center }
+  poster = headline.arrange(words, Frame { width: 400.0, height: 300.0 }, options)[0]
+  for line in poster.lines {
+    text = texts[line.start..line.end].join(" ")
+    at = "({line.left.to_fixed(1)}, {line.baseline.to_fixed(1)})"
+    Console.print("{text}: size {line.scale.to_fixed(1)} at {at}")
+  }
+}
+```
+```text
+THE: size 60.0 at (134.0, 60.0)
+GREAT: size 108.1 at (0.0, 178.9)
+GATSBY: size 88.9 at (0.0, 283.8)
+```
+
+For a picture, build the demo. It draws the three best posters for a text, with gaps of 10 to 40 and centered both ways. Each `*` adds weight to a word, an `@60` after it limits its font size to 60, and a `~` keeps two words together.
 
     stet build demo/main.stet -o tmp/demo
     tmp/demo 'We all love** New~York in the spring' --height 400 > tmp/posters.svg
+    tmp/demo 'The@60 Great** Gatsby**' --height 300 > tmp/gatsby.svg
 
 ## What goes in
-Measure every word at the same font size, in the frame's unit. For the tightest block, take `ascent` and `descent` from the word's ink. A `weight` is a relative size, so a 3 asks to be three times as large as a 1. Ranges of words include `start` and leave out `end`.
+Measure every word at the same font size, in the frame's unit. For the tightest block, take `ascent` and `descent` from the word's ink. A `weight` is a relative size, so a 3 asks to be three times as large as a 1. A word may have its own `max_scale`, and a line's size limit is the least of the block's and those of its words. Ranges of words include `start` and leave out `end`.
 
 | Option | Default | What it does |
 |-|-|-|
 | `count` | 5 | The most arrangements to return. |
 | `gap` | 0 | The room between lines, which isn't scaled. |
+| `max_gap` | none | A block's gaps all widen equally, until it reaches the frame's height or they reach this. Whether it fits still goes by `gap`. |
+| `placement` | `:top` | Where a block that's still short goes: `:top`, `:middle` or `:bottom`. |
+| `alignment` | `:left` | Where a marked line goes: `:left`, `:center` or `:right`. |
 | `max_scale` | none | A line stops growing here, and is marked `is_limited`. |
 | `min_scale` | 0 | A line that would have to be smaller is never used. |
 | `height_weight` | 2 | Raise it, to 20 say, to come nearer the frame's height at the cost of emphasis. |
 | `breadth` | 256 | How many unfinished arrangements the search follows at once. |
 
-Numbers have ranged types, such as `Positive` (1e-9 to 1e9), and making a `Word`, a `Phrase`, a `Frame` or `Options` that breaks its rule panics. So check a number from outside first, as in `headline.Positive.of(width)`, which returns none if it's out of range. Three rules are about more than one number: a word's `ascent + descent` is at least 1e-9, so it can't be blank; a phrase's `start` is at most its `end`; and `min_scale` is at most `max_scale`.
+Numbers have ranged types, such as `Positive` (1e-9 to 1e9), and making a `Word`, a `Phrase`, a `Frame` or `Options` that breaks its rule panics. So check a number from outside first, as in `headline.Positive.of(width)`, which returns none if it's out of range. Four rules are about more than one number: a word's `ascent + descent` is at least 1e-9, so it can't be blank; a phrase's `start` is at most its `end`; `min_scale` is at most the block's `max_scale`; and `gap` is at most `max_gap`.
 
 ## What comes out
-An `Arrangement` has its `lines`, its `height`, a `score` and `breaks()`. A `Line` has its range of words, `scale`, `width`, `top`, `baseline`, `bottom` and `is_limited`, and `word_lefts(words)` gives each word's x. The block starts at (0, 0), and y grows downward. It's up to you where to put a limited line, or a block that's shorter than the frame.
+An `Arrangement` has its `lines`, its `height` from the first line's top to the last one's bottom, the `gap` that it uses, a `score` and `breaks()`. With fewer than two lines, that's the ordinary gap. A `Line` has its range of words, `scale`, `left`, `width`, `top`, `baseline`, `bottom` and `is_limited`, and `word_lefts(words)` gives each word's x, with `left` included. The frame's top left corner is (0, 0), and y grows downward. Placing changes no break, scale, mark, score or order.
 
 `arrange` returns at least one arrangement, or fails with one of these:
 - `too_tall(needed)`: nothing fits, and `needed` is the least height that would do. It can be above 1e9, so check it with `Positive.of` before you make a `Frame` of it.
 - `too_wide(run)`: that word or phrase is wider than the frame at `min_scale`.
+- `limit_too_small(at)`: that word is the first whose own `max_scale` is below `min_scale`.
 - `phrase_past_end(phrase)`: the phrase runs past the last word.
 
 ## How they're ranked
-Ideally the words' scales would be in proportion to their weights, and just cover the frame. A lower score is better, and it adds up:
+Ideally the words' scales would be in proportion to their weights, and just cover the frame at the ordinary gap. A lower score is better, and it adds up:
 - For each word, ln(scale / ideal scale) squared, times its share of all the weight. If the word is too large, twice the share of the frame that it covers is added to that share, which keeps an "of" from upstaging the rest.
 - For each limited line, the share of the width that it leaves empty.
-- The share of the frame's height that's left unused, times `height_weight`.
+- The share of the frame's height that's left unused after widening, times `height_weight`.
 
-At the default breadth, a text of up to 10 words gets the arrangements with the best scores of all that fit. A longer one may not. In trials on random texts of up to 50 words, a much broader search never found a better first choice at the default `height_weight`. At a `height_weight` of 20, it did for a few texts of 35 or 50 words and a third of those of 100, and at 1,000 it did for most texts of 35 words or more. So raise `breadth` along with it.
+At the default breadth, a text of up to 10 words gets the arrangements with the best scores of all that fit. A longer one may not. In trials on random texts of up to 50 words, a much broader search never found a better first choice at the default `height_weight`. At a `height_weight` of 20, it did for a few texts of 35 or 50 words and a third of those of 100, and at 1,000 it did for most texts of 35 words or more. So raise `breadth` along with it. Texts with a `max_gap` did about as well, or better.
 
-It's meant for short texts: 12 words take under a millisecond, 100 take about 25 ms, and 1,000 take 6 s and 90 MB. A `count` above `breadth` broadens the search to match, but it only follows arrangements that fit or very nearly do. So a huge `count` is cheap if there are few of those, and runs out of memory if there are millions.
+It's meant for short texts: 12 words take under a millisecond, 100 take about 25 ms, and 1,000 take 6 s and 90 MB. Widening adds about a fifth to the time of 100 words. A `count` above `breadth` broadens the search to match, but it only follows arrangements that fit or very nearly do. So a huge `count` is cheap if there are few of those, and runs out of memory if there are millions.
 
 ## What's proved
 The claims are on `arrange`, `breaks` and `word_lefts` in headline.stet, and in proved.stet. rules.stet defines their terms, and proofs/ has the lemmas. They're about floating-point arithmetic as it runs, rounding included.
 
 Of every arrangement that `arrange` returns:
-- Each line fills the width, to within a part in 10^12, unless it's marked. A marked line is at `max_scale`, and is narrower than the frame. No line sticks out by more than that rounding, and each is within the limits on its scale. `word_lefts` starts each word after the widths and spaces before it.
+- Each line fills the width, to within a part in 10^12, unless it's marked. A marked line is at its size limit, and is narrower than the frame. No word is larger than its own limit, and each line is within the block's limits.
+- A marked line is at the left, center or right as you asked, to within that rounding, and any other starts at 0. No line starts left of the frame, or sticks out on the right by more than that rounding. `word_lefts` starts each word after the line's `left` and the widths and spaces before it.
 - Every word is there, once and in order, and no protected phrase is broken.
-- The lines follow one another down from 0, with the gap between them, and none has its bottom below the frame's. A line's baseline and bottom are where its highest and deepest words put them.
-- Drawn on its line's baseline at its line's scale, no word reaches above or below the frame, and each is at least the gap above every word of a later line. For each line, that allows for rounding of 10^-12 times the sum of the frame's height and the baseline's distance from 0.
+- The lines follow one another with the arrangement's `gap` between them, and its `height` is from the first's top to the last's bottom. No top or bottom is outside the frame, even by rounding. A line's baseline and bottom are where its highest and deepest words put them.
+- That gap is from your `gap` to your `max_gap`, and is your `gap` if you gave no `max_gap` or there are fewer than two lines. At the top, a block starts at exactly 0.
+- To within a part in a billion of the frame's height, a block of two lines or more whose gap is below `max_gap` reaches that height, and one placed in the middle or at the bottom is there. Rounding adds up from line to line, so this is proved for blocks of up to 10,000 lines.
+- Drawn on its line's baseline at its line's scale, no word reaches above or below the frame, and each is at least the arrangement's gap above every word of a later line. For each line, that allows for rounding of 10^-12 times the sum of the frame's height and the baseline's distance from 0.
 - No other has the same `breaks()`. Its score is never NaN or negative, and is no lower than the one before it. There are from 1 to `count` of them.
 
 Of its refusals, at any `breadth` and for a text of any length:
-- A text is set whenever there's a way to fit it, unless a phrase runs past the last word. A way fits if its height, as the package adds it up, is at most the frame's. `min_scale` only rules out a line that would be wider than the frame at that scale.
+- A text is set whenever there's a way to fit it, unless a phrase runs past the last word. A way fits if its height at the ordinary gap, as the package adds it up, is at most the frame's. `min_scale` only rules out a line that would be wider than the frame at that scale, or has a word whose own limit is below it.
 - You get `phrase_past_end` exactly when a phrase does that, and it names such a phrase.
+- Otherwise you get `limit_too_small` exactly when a word's own limit is below `min_scale`, and it names the first such word.
 - `too_wide` names the first word or phrase that's too wide, and then no frame of that width would do, however tall.
 - `too_tall` names the least height that would do. The text is set in any frame of that width that's at least that high, and in none that's lower.
 
@@ -93,6 +130,7 @@ Of its refusals, at any `breadth` and for a text of any length:
 These are only tested, mostly against a model that tries every set of breaks:
 - That scores are finite and follow the formula above.
 - That the search finds the best for up to 10 words, that its estimates are never too high, that a larger `count` broadens it, and that it spends no work on what can't nearly fit.
+- That placing changes no break, scale, mark, gap, score or order.
 - That you get `count` arrangements if that many fit. It's only proved that you get one.
 - The defaults, the wording of each refusal, and the demo.
 

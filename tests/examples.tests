@@ -221,3 +221,17 @@ test "equal limits set every line at one scale" {
   expect found.map(each => each.lines.map(line => (line.end, line.scale, line.is_limited)))
     == [[(1, 2.0, true), (3, 2.0, false)]]
 }
+
+test "the README's finished poster is where it says" {
+  words = [
+    Word { width: 2.2, space: 0.35, ascent: 0.73, descent: 0.0, max_scale: 60.0 },
+    Word { width: 3.7, space: 0.35, ascent: 0.73, descent: 0.0, weight: 3.0 },
+    Word { width: 4.5, space: 0.35, ascent: 0.73, descent: 0.0, weight: 3.0 },
+  ]
+
+  options = Options { gap: 10.0, max_gap: 40.0, placement: :middle, alignment: :center }
+  poster = headline.arrange(words, Frame { width: 400.0, height: 300.0 }, options)[0]
+  expect poster.lines.map(
+    line => [line.scale, line.left, line.baseline].map(x => x.to_fixed(1)).join(" ")
+  ) == ["60.0 134.0 60.0", "108.1 0.0 178.9", "88.9 0.0 283.8"]
+}
