@@ -6,11 +6,14 @@ import ./helpers { expect_rules, measured }
 type Words = List<Word> where it.size <= 12
 
 test "the rules hold for any measurements" (
-  words: Words,
+  drawn: Words,
+  has_own_limits: Bool,
   frame: Frame,
   options: Options,
   cuts: [(u8, u8)],
 ) {
+  // Among a dozen limits, one is often below min_scale, and that refusal would hide the rest.
+  words = drawn.map(word => if has_own_limits { word } else { Word { ..word, max_scale: none } })
   phrases = cuts.first_items(2).map(((a, b)) => {
     start = Int(a) % (words.size + 1)
     Phrase { start, end: min(start + Int(b) % 4, words.size) }
