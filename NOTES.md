@@ -1,7 +1,7 @@
 # Notes
 
 ## Open questions about the spec
-None.
+- What if a word that starts a new line is inside a protected phrase, after its first word? The ticket doesn't say. No arrangement can keep both rule 3 and rule 11, and no height would help, so the request is refused with `break_in_phrase`, which names the first such word. In the demo, that's `New~/York`. Should one of the two give way instead?
 
 ## Rules that must always hold
 1. Every line fills the frame's width, unless its size limit stops it, and then it's marked. No line sticks out.
@@ -14,6 +14,8 @@ None.
 8. No word is ever set larger than its own limit, and a line only falls short of the width if it's at its limit and marked.
 9. An arrangement's gaps are equal, and between my gap and my largest gap. If it has two lines or more and they're below the largest gap that I gave, it reaches the frame's height, to within a part in a billion.
 10. However a block is widened and placed, no line's top or bottom is outside the frame, even by rounding. Its words stay inside and apart, as in rule 4.
+11. In every arrangement that I get, a word that I said starts a new line is the first on its line.
+12. Asking for a new line never changes the score of an arrangement that already breaks there.
 
 ## Other rules
 - Phrases that share a word are kept on one line together. A phrase of one word or none changes nothing, unless it's past the end of the text.
@@ -22,6 +24,9 @@ None.
 - The space after a line's last word doesn't count toward its width, and the space after the text's last word changes nothing at all. A word's width is taken as given, so its side bearings do.
 - A word has to have some width and some height, but its ascent or its descent may be negative.
 - A word's own limit may equal `min_scale`, and may be above the block's `max_scale`, where it changes nothing. It doesn't change any word's ideal size.
-- If several things are wrong, the order is `phrase_past_end`, `limit_too_small`, `too_wide` and `too_tall`.
+- A phrase's first word may start a new line, and so may the word after its last.
+- Starting a new line doesn't change any word's ideal size. So the space before such a word still counts toward those sizes, though it's never drawn.
+- In the demo, the slash has to be a word's very first character, so `*/Stephen` and `//Stephen` are refused, and so is a slash by itself.
+- If several things are wrong, the order is `phrase_past_end`, `limit_too_small`, `break_in_phrase`, `too_wide` and `too_tall`.
 - Where rounding would take a widened or placed block past the frame's bottom, it stops a hair short instead. A block that widening takes to the frame's height starts at 0 wherever it's placed, and pays nothing in its score for that hair.
 - The same request always gets the same answer, but arrangements with equal scores come in no promised order.
