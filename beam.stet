@@ -67,6 +67,7 @@ fn all_candidates(
   }
 
   end = drafts_by_end.size
+  earliest = request.earliest_start(end)
   var candidates = List<Candidate>()
   for start, drafts in drafts_by_end {
     invariant every each in candidates { each.is_right(request, drafts_by_end) }
@@ -76,6 +77,7 @@ fn all_candidates(
       }
     }
 
+    if start < earliest { continue }
     strip = request.strip(start, end) else continue
     cost = targets.line_cost(strip, request.frame)
     for index, draft in drafts {

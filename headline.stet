@@ -32,6 +32,8 @@ pub data Word {
   weight: Positive = 1.0,
   // The word's line stops growing at this scale, as it does at the block's max_scale.
   max_scale: Positive? = none,
+  // The word has to be the first on its line. Others may follow it there.
+  starts_line: Bool = false,
 } where ascent + descent >= 1e-9
 
 // Keeps words[start..end] on one line. Phrases that share a word all end up on the same line.
@@ -97,6 +99,7 @@ pub type Problem =
   | too_wide(Phrase)  // These words can't be parted, and are wider than the frame at min_scale.
   | limit_too_small(Size)  // The word at this position has a max_scale that's below min_scale.
   | phrase_past_end(Phrase)  // The phrase goes on past the text's last word.
+  | break_in_phrase(Size)  // The word at this position starts a line, but a phrase forbids that.
 
 Problem is Shown {
   fn text(self) -> Text {
@@ -105,12 +108,13 @@ Problem is Shown {
       :too_wide(run) => "words {run.start}..{run.end} are wider than the frame at min_scale"
       :limit_too_small(at) => "the max_scale of word {at} is below min_scale"
       :phrase_past_end(phrase) => "the phrase {phrase.start}..{phrase.end} runs past the last word"
+      :break_in_phrase(at) => "word {at} starts a new line, but it's inside a phrase"
     }
   }
 }
 
 // Returns ways to set the words as a solid block in the frame, best first. There's at least one.
-// It only fails with `too_tall`, `too_wide` or `limit_too_small` if there's no way at all.
+// Unless a phrase runs past the last word, it only fails if there's no way at all.
 pub fn arrange(
   words: [Word],
   frame: Frame,
@@ -197,6 +201,8 @@ pub fn arrange(
     proof widths.limit_rules_out_every_way(at, request)
     fail :limit_too_small(at)
   }
+
+  if request.first_break_in_phrase() is some(at) { fail :break_in_phrase(at) }
 
   if request.first_too_wide() is some(run) {
     proof widths.rules_out_every_way(run, request)

@@ -44,7 +44,7 @@ pub fn Outlook.new(request: Request, targets: Targets) -> Outlook {
 
     if not request.may_break(start) { continue }
     var best = List.filled(bands + 1, F64.infinity())
-    for end in start + 1..=words.size {
+    for end in start + 1..=request.latest_end(start) {
       strip = request.strip(start, end) else break
       share = (options.gap + strip.height) / frame.height
       used = (share * F64(bands)).floor().to_int(0, bands) else continue
@@ -76,7 +76,7 @@ fn widened_costs(request: Request, targets: Targets) -> List<List<F64>> {
 
     if not request.may_break(start) { continue }
     var best = List.filled(bands + 1, F64.infinity())
-    for end in start + 1..=words.size {
+    for end in start + 1..=request.latest_end(start) {
       strip = request.strip(start, end) else break
       reach = whole_bands(((widest + strip.height) / frame.height * F64(bands)).ceil())
       cost = targets.line_cost(strip, frame)

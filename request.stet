@@ -13,6 +13,21 @@ pub fn Request.may_break(self, at: Size) -> Bool {
   not @phrases.any(phrase => phrase.start < at < phrase.end)
 }
 
+// A line that ends at `end` can't start before the last word that has to start one.
+pub fn Request.earliest_start(self, end: Size) -> Size {
+  proved require end <= @words.size
+
+  @words[..end].find_last_where(word => word.starts_line) else 0
+}
+
+// A line that starts at `start` can't go on past the next word that has to start one.
+pub fn Request.latest_end(self, start: Size) -> Size {
+  proved require start < @words.size
+
+  following = @words[start + 1..].find_where(word => word.starts_line) else return @words.size
+  start + 1 + following
+}
+
 // Returns the line that holds words[start..end], or none if it would be smaller than min_scale.
 pub fn Request.strip(self, start: Size, end: Size) -> Strip? {
   require start < end <= @words.size
@@ -25,6 +40,15 @@ pub fn Request.strip(self, start: Size, end: Size) -> Strip? {
 // Returns the position of the first word whose own limit is below min_scale.
 pub fn Request.first_limit_too_small(self) -> Size? {
   @words.find_where(word => word.max_scale is some(limit) and limit < @options.min_scale)
+}
+
+// Returns the position of the first word that has to start a line where a phrase allows no break.
+pub fn Request.first_break_in_phrase(self) -> Size? {
+  for at, word in @words {
+    if word.starts_line and not @may_break(at) { return at }
+  }
+
+  none
 }
 
 // Returns the first word or phrase that's too wide even for a line of its own.

@@ -191,8 +191,15 @@ test "the defaults are the ones that the README lists" {
     alignment: :left,
   }
 
-  expect Word { width: 1.0, space: 0.0, ascent: 1.0, descent: 0.0 }
-    == Word { width: 1.0, space: 0.0, ascent: 1.0, descent: 0.0, weight: 1.0, max_scale: none }
+  expect Word { width: 1.0, space: 0.0, ascent: 1.0, descent: 0.0 } == Word {
+    width: 1.0,
+    space: 0.0,
+    ascent: 1.0,
+    descent: 0.0,
+    weight: 1.0,
+    max_scale: none,
+    starts_line: false,
+  }
 }
 
 test "the README's example gives the sizes and baselines that it shows" {
@@ -213,6 +220,7 @@ test "each refusal says what's wrong" {
   expect "{Problem.limit_too_small(2)}" == "the max_scale of word 2 is below min_scale"
   expect "{Problem.phrase_past_end(Phrase { start: 3, end: 5 })}"
     == "the phrase 3..5 runs past the last word"
+  expect "{Problem.break_in_phrase(4)}" == "word 4 starts a new line, but it's inside a phrase"
 }
 
 test "equal limits set every line at one scale" {

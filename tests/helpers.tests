@@ -36,6 +36,7 @@ pub fn expect_rules(
     for line in arrangement.lines {
       expect line.start == next_word and line.end > line.start
       expect not phrases.any(phrase => phrase.start < line.end < phrase.end)
+      expect not words[line.start + 1..line.end].any(word => word.starts_line)
       expect line.top == if next_word == 0 { top } else { bottom + arrangement.gap }
       expect line.bottom >= line.top and line.baseline.is_finite()
       expect_width(line, words, frame, options)

@@ -8,12 +8,19 @@ type Words = List<Word> where it.size <= 12
 test "the rules hold for any measurements" (
   drawn: Words,
   has_own_limits: Bool,
+  has_new_lines: Bool,
   frame: Frame,
   options: Options,
   cuts: [(u8, u8)],
 ) {
   // Among a dozen limits, one is often below min_scale, and that refusal would hide the rest.
-  words = drawn.map(word => if has_own_limits { word } else { Word { ..word, max_scale: none } })
+  // Likewise, new lines would leave few long lines to try.
+  words = drawn.map(word => Word {
+    ..word,
+    max_scale: if has_own_limits { word.max_scale } else { none },
+    starts_line: has_new_lines and word.starts_line,
+  })
+
   phrases = cuts.first_items(2).map(((a, b)) => {
     start = Int(a) % (words.size + 1)
     Phrase { start, end: min(start + Int(b) % 4, words.size) }
@@ -27,6 +34,9 @@ test "the rules hold for any measurements" (
       }
       :limit_too_small(at) => {
         expect words[at].max_scale is some(own) and own < options.min_scale
+      }
+      :break_in_phrase(at) => {
+        expect words[at].starts_line and phrases.any(phrase => phrase.start < at < phrase.end)
       }
       :phrase_past_end(_) => panic("every phrase is inside the text")
     }
