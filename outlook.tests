@@ -116,6 +116,32 @@ test "an estimate doesn't count on a break inside a phrase" {
   expect Outlook.new(free, targets).least_cost(free, 1, 1.0, 0.0) < together - 0.1
 }
 
+test "an estimate doesn't count on a line that has a new line's word after its first" {
+  var words = List.filled(3, Word { width: 1.0, space: 0.0, ascent: 1.0, descent: 0.0 })
+  words[2].starts_line = true
+  frame = Frame { width: 1.0, height: 3.0 }
+  options = Options {}
+  request = Request { words, phrases: [], frame, options }
+  outlook = Outlook.new(request, Targets.new(words, frame, options))
+
+  // Together the last two words would be half a unit high, and apart they're two.
+  expect outlook.least_cost(request, 1, 1.0, 0.0).is_finite()
+  expect outlook.least_cost(request, 1, 2.0, 0.0) == F64.infinity()
+}
+
+test "with widening, an estimate counts the cost of each new line" {
+  var words = List.filled(3, Word { width: 1.0, space: 0.0, ascent: 1.0, descent: 0.0 })
+  words[0].weight = 4.0
+  words[2].starts_line = true
+  frame = Frame { width: 1.0, height: 3.0 }
+  options = Options { max_gap: 9.0 }
+  request = Request { words, phrases: [], frame, options }
+  targets = Targets.new(words, frame, options)
+  apart = 2.0 * targets.line_cost(strips.fit(words, 1, 2, frame, options), frame)
+  expect targets.line_cost(strips.fit(words, 1, 3, frame, options), frame) < apart - 0.1
+  expect Outlook.new(request, targets).least_cost(request, 1, 1.0, 0.0).is_near(apart, 1e-9)
+}
+
 // Tries every way to finish a draft that would reach down to `widest` at the largest gap. Returns
 // the least that one which ends above `floor` at the ordinary gap adds to the score.
 fn cheapest_widened(

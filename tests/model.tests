@@ -14,6 +14,7 @@ type Sketch {
   weight: Small,
   ties: Small,
   limit: Small? = none,
+  starts_line: Bool = false,
 }
 
 type Sketches = List<Sketch> where 1 <= it.size <= 11
@@ -27,6 +28,7 @@ type Settings {
   most: Small,
   widening: Small? = none,
   has_own_limits: Bool = false,
+  has_new_lines: Bool = false,
 }
 
 type Case { words: List<Word>, phrases: List<Phrase>, frame: Frame, options: Options }
@@ -54,6 +56,7 @@ fn case_of(sketches: [Sketch], settings: Settings) -> Case {
       } else {
         none
       },
+      starts_line: settings.has_new_lines and sketch.starts_line,
     }),
     phrases,
     // The odd fraction keeps the two versions' rounding from deciding whether a block fits.
@@ -86,9 +89,13 @@ fn Case.base_scale(self) -> F64 {
   low
 }
 
-// Returns none if the breaks cut a phrase or need a line that's too small.
+// Returns none if the breaks cut a phrase, miss a new line or need a line that's too small.
 fn Case.candidate(self, breaks: List<Size>, base_scale: F64) -> Candidate? {
   if @phrases.any(phrase => breaks.any(at => phrase.start < at and at < phrase.end)) { return none }
+  for at in 1..@words.size {
+    if @words[at].starts_line and not breaks.has(at) { return none }
+  }
+
   var height = @options.gap * F64(breaks.size - 1), score = 0.0
   for index, end in breaks {
     line = @words[(breaks.get(index - 1) else 0)..end]
@@ -135,6 +142,17 @@ fn Case.candidates(self) -> List<Candidate> {
   all
 }
 
+fn Case.new_lines_in_phrases(self) -> List<Size> {
+  var found = List<Size>()
+  for phrase in @phrases {
+    for at in phrase.start + 1..phrase.end {
+      if @words[at].starts_line { found.push(at) }
+    }
+  }
+
+  found
+}
+
 fn Case.expect_the_best(self) {
   all = @candidates()
   fitting = all.filter(each => each.height <= @frame.height).sorted_by(each => each.score)
@@ -145,6 +163,8 @@ fn Case.expect_the_best(self) {
     } else if @words.find_where(word => (word.max_scale else 1e9) < @options.min_scale)
         is some(at) {
       expect problem == :limit_too_small(at)
+    } else if @new_lines_in_phrases().min() is some(at) {
+      expect problem == :break_in_phrase(at)
     } else {
       expect problem is :too_wide(_)
     }
@@ -204,6 +224,25 @@ test "it finds the best of 16,384 ways after widening, though it only follows 25
   }
 
   case_of(text, settings).expect_the_best()
+}
+
+// A break that was asked for late in the text has to be allowed for from the first line on.
+test "it finds the best of the ways that a new line leaves, though it only follows 256" {
+  var text = random_text(15, each(u64(1), 2))
+  text[each(2, 13)].starts_line = true
+  settings = Settings {
+    height: 40,
+    count: 2,
+    gap: 1,
+    pull: 4,
+    least: 0,
+    most: 0,
+    has_new_lines: true,
+  }
+
+  case = case_of(text, settings)
+  case.expect_the_best()
+  Case { ..case, options: Options { ..case.options, max_gap: 9.0 } }.expect_the_best()
 }
 
 fn random_text(size: Size, seed: u64) -> List<Sketch> {
@@ -334,4 +373,25 @@ test "placing changes no break, scale, mark, gap, score or order" (
   placed = headline.arrange(words, frame, placing, phrases) catch _ { [] }
   expect placed.map(unplaced) == plain.map(unplaced)
   if not placed.is_empty() { expect_rules(placed, words, frame, placing, phrases) }
+}
+
+test "new lines only take arrangements away, and leave every number in the others as it was" (
+  text: Sketches,
+  settings: Settings,
+  placement: Placement,
+  alignment: Alignment,
+) {
+  Case { words, phrases, frame, options } =
+    case_of(text, Settings { ..settings, has_new_lines: true })
+  all = Options { ..options, count: Int.max_value(), placement, alignment }
+  unmarked = words.map(word => Word { ..word, starts_line: false })
+  free = headline.arrange(unmarked, frame, all, phrases) catch _ { [] }
+  found = headline.arrange(words, frame, all, phrases) catch _ { [] }
+  left = free.filter(
+    block => block.lines.all(
+      line => not words[line.start + 1..line.end].any(word => word.starts_line)
+    )
+  )
+
+  expect found.sorted_by(each => each.breaks()) == left.sorted_by(each => each.breaks())
 }

@@ -68,6 +68,17 @@ test "95 words are widened to the frame's height, or placed if they're still sho
   expect_rules(headline.arrange(words, frame, options), words, frame, options, [])
 }
 
+test "95 words with new lines come within a hundredth of the frame's height too" {
+  var words = measured(passage.repeat(5))
+  for at in [19, 38, 39, 94] { words[at].starts_line = true }
+  frame = Frame { width: 600.0, height: each(500.0, 900.0, 5000.0) }
+  options = Options { gap: 4.0, height_weight: 20.0 }
+  phrases = [Phrase { start: 19, end: 22 }]
+  found = headline.arrange(words, frame, options, phrases)
+  expect_rules(found, words, frame, options, phrases)
+  expect found.size == 5 and found[0].height > 0.99 * frame.height
+}
+
 // Words that are all alike give many arrangements whose heights differ only by rounding.
 test "a long text fits in just the height that a refusal names, and in no less" {
   words = measured("ECHO ".repeat(each(29, 40)))
