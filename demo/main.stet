@@ -7,7 +7,7 @@ const sample = "The only thing we have to fear** is fear*** itself*"
 const margin = 32.0
 
 // Prints an SVG picture of the three best posters for a text. To hold a word down, give its largest
-// font size after an @, as in The@60.
+// font size after an @, as in The@60. To start a new line, put a / at the front of a word.
 data Command {
   text: Text?,               // each * makes a word more important, and a ~ keeps two words together
   height: Positive = 560.0,  // the height of the frame, which is 400 wide
@@ -36,10 +36,11 @@ fn read_wording(marked: Str) -> Wording {
   for group in marked.words() {
     start = text.words.size
     for word in group.split('~') {
-      plain = word.replace("*", "").upper_ascii()
+      plain = word.trim_prefix("/").replace("*", "").upper_ascii()
       (letters, limit) = plain.cut('@')
       weight = F64(1 + word.count("*"))
       var measured = font.measure(letters, weight) else fail Unreadable { word }
+      measured.starts_line = word.starts_with("/")
       if limit is some(digits) {
         measured.max_scale = read_size(digits) else fail BadLimit { word }
       }

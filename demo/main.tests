@@ -56,3 +56,30 @@ test "a poster's gaps widen from 10 up to 40, and it's centered both ways" {
   snug = Frame { width: 400.0, height: blocks[0].height - 59.0 }
   expect arrange(text, snug)[0].gap.is_near(10.5, 1e-9)
 }
+
+test "a slash at the front of a word starts a new line, and isn't drawn" {
+  marked = "A brief history* of time** /Stephen Hawking"
+  expect best_lines(marked, 120.0) == ["A BRIEF HISTORY OF TIME", "STEPHEN HAWKING"]
+
+  text = read_wording(marked)
+  frame = Frame { width: 400.0, height: each(120.0, 200.0) }
+  blocks = arrange(text, frame)
+  expect blocks.all(block => block.lines.any(line => text.texts[line.start] == "STEPHEN"))
+  expect draw_posters(text, blocks, frame).text().count(">STEPHEN<") == blocks.size
+}
+
+test "a word with a slash can have the other marks too" {
+  text = read_wording("/In /New**@60~York")
+  expect text.texts == ["IN", "NEW", "YORK"]
+  expect text.words.map(word => word.starts_line) == [true, true, false]
+  expect text.words[1].weight == 3.0 and text.words[1].max_scale == 60.0
+}
+
+test "a slash that's anywhere else is refused" {
+  word = each("24/7", "7/", "/", "//a", "*/a", "/a/b")
+  expect read_wording("Open {word}") fails Unreadable { word: named } and named == word
+}
+
+test "a slash after a tilde is refused, since it would break the phrase" {
+  expect best_lines("In New~/York", 560.0) fails :break_in_phrase(2)
+}
