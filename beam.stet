@@ -175,11 +175,12 @@ fn is_more_promising(a: Candidate, b: Candidate) -> Bool { a.estimate < b.estima
 
 fn is_shorter(a: Candidate, b: Candidate) -> Bool { a.height < b.height }
 
-// It names a draft, and the new line is large enough.
+// It names a draft, and the line to add is large enough and skips no new line.
 pub spec fn Choice.is_allowed(self, request: Request, drafts_by_end: [List<Draft>]) -> Bool {
   @start < drafts_by_end.size
     and @index < drafts_by_end[@start].size
     and rules.is_large_enough(request, @start, drafts_by_end.size)
+    and rules.skips_no_new_line(request.words, @start, drafts_by_end.size)
 }
 
 // How tall the draft will be with its new line.

@@ -7,6 +7,7 @@ pub module
 
 import ./finishing
 import ./proofs/ink
+import ./proofs/new_lines
 import ./proofs/widths
 import ./request { Request }
 import ./rules
@@ -156,6 +157,10 @@ pub fn arrange(
     every each in result { rules.keeps_own_limits(each.lines, words) }
   }
 
+  claim if succeeds {
+    every each in result { rules.has_new_lines(each.lines, words) }
+  }
+
   claim if succeeds { rules.have_different_breaks(result) }
   claim if succeeds {
     every i in 0..result.size {
@@ -183,6 +188,15 @@ pub fn arrange(
       and every i in 0..at { not rules.is_limit_too_small(words[i], options) }
   }
 
+  claim (fails :break_in_phrase(_))
+    == ((every phrase in phrases { phrase.end <= words.size })
+      and rules.are_limits_usable(words, options)
+      and not rules.are_new_lines_usable(asked))
+  claim if fails :break_in_phrase(at) {
+    rules.is_break_in_phrase(asked, at)
+      and every i in 0..at { not rules.is_break_in_phrase(asked, i) }
+  }
+
   claim if fails :too_wide(run) {
     rules.is_first_too_wide(run, asked) and rules.has_no_way(asked)
   }
@@ -202,7 +216,10 @@ pub fn arrange(
     fail :limit_too_small(at)
   }
 
-  if request.first_break_in_phrase() is some(at) { fail :break_in_phrase(at) }
+  if request.first_break_in_phrase() is some(at) {
+    proof new_lines.phrase_rules_out_every_way(at, request)
+    fail :break_in_phrase(at)
+  }
 
   if request.first_too_wide() is some(run) {
     proof widths.rules_out_every_way(run, request)
@@ -228,6 +245,10 @@ pub fn arrange(
 
   prove every each in finished { rules.keeps_own_limits(each.lines, words) } by {
     widths.words_keep_their_limits(each.lines, request)
+  }
+
+  prove every each in finished { rules.has_new_lines(each.lines, words) } by {
+    new_lines.all_are_there(each, request)
   }
 
   finished

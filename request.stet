@@ -16,6 +16,9 @@ pub fn Request.may_break(self, at: Size) -> Bool {
 // A line that ends at `end` can't start before the last word that has to start one.
 pub fn Request.earliest_start(self, end: Size) -> Size {
   proved require end <= @words.size
+  claim every start in 0..end {
+    (start >= result) == rules.skips_no_new_line(@words, start, end)
+  }
 
   @words[..end].find_last_where(word => word.starts_line) else 0
 }
@@ -44,6 +47,9 @@ pub fn Request.first_limit_too_small(self) -> Size? {
 
 // Returns the position of the first word that has to start a line where a phrase allows no break.
 pub fn Request.first_break_in_phrase(self) -> Size? {
+  claim if result is some(at) { rules.is_break_in_phrase(self, at) }
+  claim every at in 0..(result else @words.size) { not rules.is_break_in_phrase(self, at) }
+
   for at, word in @words {
     if word.starts_line and not @may_break(at) { return at }
   }

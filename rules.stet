@@ -79,6 +79,33 @@ pub spec fn are_limits_usable(words: [Word], options: Options) -> Bool {
   every word in words { not is_limit_too_small(word, options) }
 }
 
+// The word has to start a line, but a phrase keeps it with the word before.
+pub spec fn is_break_in_phrase(request: Request, at: Int) -> Bool {
+  0 <= at < request.words.size
+    and request.words[at].starts_line
+    and not is_between_phrases(request, at)
+}
+
+pub spec fn are_new_lines_usable(request: Request) -> Bool {
+  every at in 0..request.words.size { not is_break_in_phrase(request, at) }
+}
+
+// In a line that holds words[start..end], no word that has to start a line comes after another.
+pub spec fn skips_no_new_line(words: [Word], start: Int, end: Int) -> Bool {
+  every at, word in words {
+    if start < at < end { not word.starts_line }
+  }
+}
+
+// Each word that has to start a line is the first of one.
+pub spec fn has_new_lines(lines: [Line], words: [Word]) -> Bool {
+  every at, word in words {
+    if word.starts_line {
+      any line in lines { line.start == at }
+    }
+  }
+}
+
 // No word is set larger than its own limit.
 pub spec fn keeps_own_limits(lines: [Line], words: [Word]) -> Bool {
   every line in lines {
@@ -142,8 +169,8 @@ pub spec fn fills_width(
     }
 }
 
-// The line holds at least one word, has the size and the baseline that its words give it, and
-// doesn't end inside a phrase.
+// The line holds at least one word, has the size and the baseline that its words give it, skips no
+// new line, and doesn't end inside a phrase.
 pub spec fn is_sound_line(line: Line, request: Request) -> Bool {
   opaque
 
@@ -160,6 +187,7 @@ pub spec fn is_sound_line(line: Line, request: Request) -> Bool {
       line.top + natural_ascent(words, line.start, line.end) * line.scale,
     )
     and identical(line.bottom, line.top + line_height(words, line.start, line.end, frame, options))
+    and skips_no_new_line(words, line.start, line.end)
     and every phrase in phrases { line.end <= phrase.start or line.end >= phrase.end }
 }
 

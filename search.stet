@@ -17,6 +17,7 @@ import ./scoring { Targets }
 // Some may be taller than the frame.
 pub fn arrangements(request: Request) -> List<Arrangement> {
   proved require rules.are_limits_usable(request.words, request.options)
+  proved require rules.are_new_lines_usable(request)
   proved require rules.do_runs_fit(request, request.words.size)
   proved require rules.is_between_phrases(request, request.words.size)
   claim every each in result { rules.is_unfinished(each, request) }
@@ -80,6 +81,7 @@ fn next_drafts(
 
   proved require targets.word_count() == outlook.word_count() == request.words.size
   proved require rules.are_limits_usable(request.words, request.options)
+  proved require rules.are_new_lines_usable(request)
   proved require 1 <= end <= request.words.size and rules.do_runs_fit(request, request.words.size)
   proved require every at, drafts in drafts_by_end { are_sound(drafts, at, request) }
   proved require every drafts in drafts_by_end { are_different(drafts) }
@@ -160,6 +162,7 @@ fn extend(request: Request, targets: Targets, draft: Draft, start: Size, end: Si
   proved require draft.is_sound(start, request) and request.may_break(end)
   proved require start < end <= request.words.size == targets.word_count()
   proved require rules.is_large_enough(request, start, end)
+  proved require rules.skips_no_new_line(request.words, start, end)
   claim result.is_sound(end, request)
   claim result.breaks() == draft.breaks() + [end]
   claim identical(result.height, rules.bottom_under(request, draft.height, start, end))

@@ -21,6 +21,7 @@ pub proof fn one_less_line(lines: [Line], end: Int, height: F64, request: Reques
   claim rules.is_block(above, last.start, rules.bottom_of(above), request)
   claim last.start < end <= request.words.size and rules.is_between_phrases(request, end)
   claim rules.is_large_enough(request, last.start, end)
+  claim rules.skips_no_new_line(request.words, last.start, end)
   claim height == rules.bottom_under(request, rules.bottom_of(above), last.start, end)
 
   if lines.size > 1 {
