@@ -1,5 +1,6 @@
 // A draft is an arrangement of the text's first few words, which grows a line at a time.
 
+import ./formula
 import ./headline { Line, Options }
 import ./request { Request }
 import ./rules
@@ -66,7 +67,16 @@ pub spec fn Draft.all_lines(self) -> [Line] { sequence(@lines) }
 pub spec fn Draft.breaks(self) -> [Int] { rules.breaks_of(@all_lines()) }
 
 pub spec fn Draft.is_sound(self, end: Int, request: Request) -> Bool {
-  rules.is_block(@all_lines(), end, @height, request)
+  rules.is_block(@all_lines(), end, @height, request) and @is_scored(request)
+}
+
+pub spec fn Draft.is_scored(self, request: Request) -> Bool {
+  opaque
+
+  Request { words, frame, options, .. } = request
+  identical(@height, formula.height(@breaks(), words, frame, options))
+    and identical(@slack, formula.slack(@breaks(), options))
+    and identical(@cost, formula.cost(@breaks(), words, frame, options))
 }
 
 spec fn sequence(lines: Lines) -> [Line] {

@@ -6,6 +6,7 @@
 pub module
 
 import ./finishing
+import ./formula
 import ./proofs/ink
 import ./proofs/new_lines
 import ./proofs/widths
@@ -172,6 +173,11 @@ pub fn arrange(
   claim if succeeds {
     (every each in result { each.score >= 0.0 })
       and every i in 1..result.size { result[i - 1].score <= result[i].score }
+  }
+
+  // A score goes by the breaks, and not by which of them were asked for, as proved.stet shows.
+  claim if succeeds {
+    every each in result { formula.is_scored(each, asked) }
   }
 
   // A text is set whenever there's a way to fit it, and a refusal says what's really in the way.

@@ -1,6 +1,7 @@
 // Rules about more than one call. Nothing calls these, and they're only here to be proved.
 
 import ./headline { Frame, Line, Options, Phrase, Word }
+import ./proofs/scores
 import ./request { Request }
 import ./rules
 
@@ -28,6 +29,29 @@ pub fn is_needed_height_exact(
     :too_tall(needed) = problem else return true
     _ = headline.arrange(words, other, options, phrases) catch _ { return other.height < needed }
     return other.height >= needed
+  }
+
+  true
+}
+
+// Whichever words start a new line, an arrangement with the same breaks has the very same score.
+pub fn is_score_unchanged(
+  words: [Word],
+  marked: [Word],
+  frame: Frame,
+  options: Options,
+  phrases: [Phrase],
+) -> Bool {
+  proved require rules.are_alike(words, marked)
+  claim result
+
+  before = headline.arrange(words, frame, options, phrases) catch _ { return true }
+  after = headline.arrange(marked, frame, options, phrases) catch _ { return true }
+  for one in before {
+    proof scores.ignore_new_lines(rules.breaks_of(one.lines), words, marked, frame, options)
+    for other in after {
+      if one.breaks() == other.breaks() and one.score.bits() != other.score.bits() { return false }
+    }
   }
 
   true

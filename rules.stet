@@ -106,6 +106,13 @@ pub spec fn has_new_lines(lines: [Line], words: [Word]) -> Bool {
   }
 }
 
+// The two texts differ at most in which of their words start a new line.
+pub spec fn are_alike(a: [Word], b: [Word]) -> Bool {
+  a.size == b.size and every at, word in a {
+    identical(b[at], Word { ..word, starts_line: b[at].starts_line })
+  }
+}
+
 // No word is set larger than its own limit.
 pub spec fn keeps_own_limits(lines: [Line], words: [Word]) -> Bool {
   every line in lines {

@@ -1,6 +1,7 @@
 // Says how far an arrangement is from what the caller asked for. Its score is the sum of its lines'
 // costs and of the cost of the height that it leaves unused after widening, and lower is better.
 
+import ./formula
 import ./headline { Frame, Options, Positive, Word }
 import ./strips { Strip }
 
@@ -20,9 +21,19 @@ pub type Targets { by_word: List<Target> }
 
 pub spec fn Targets.word_count(self) -> Int { @by_word.size }
 
+pub spec fn Targets.are_for(self, words: [Word], frame: Frame, options: Options) -> Bool {
+  opaque
+
+  @by_word.size == words.size and every at, target in @by_word {
+    identical(target.log_scale, (formula.base_scale(words, frame, options) * words[at].weight).ln())
+      and identical(target.share, words[at].weight / formula.total_weight(words))
+      and identical(target.width, words[at].width)
+  }
+}
+
 // Ideally the words' scales are in proportion to their weights, and together they cover the frame.
 pub fn Targets.new(words: [Word], frame: Frame, options: Options) -> Targets {
-  claim result.word_count() == words.size
+  claim result.word_count() == words.size and result.are_for(words, frame, options)
 
   base = base_scale(words, frame, options)
   total_weight = words.sum(word => F64(word.weight))
@@ -45,8 +56,13 @@ pub fn log_of(scale: F64) -> LogScale {
 // Returns the ideal scale of a word of weight 1. At scale s, a word and the gap under it cover
 // (s * width) * (s * height + gap), so this solves a quadratic.
 fn base_scale(words: [Word], frame: Frame, options: Options) -> F64 {
+  claim identical(result, formula.base_scale(words, frame, options))
+
   var word_area = 0.0, gap_area = 0.0
   for at, word in words {
+    invariant identical(word_area, formula.word_area(words, at))
+    invariant identical(gap_area, formula.gap_area(words, at, options))
+
     // The last word ends a line in every arrangement, so its space never covers anything.
     space = if at == words.size - 1 { 0.0 } else { word.space }
     width = (word.width + space) * word.weight
@@ -66,11 +82,36 @@ pub fn Targets.line_cost(self, strip: Strip, frame: Frame) -> F64 {
   proved require strip.start <= strip.end <= @word_count()
   proved require strip.is_in_range(frame)
   claim result >= 0.0
+  claim every words: List<Word> {
+    every options: Options {
+      if @are_for(words, frame, options) and strip.is_fit_of(words, frame, options) {
+        identical(result, formula.line_cost(words, strip.start, strip.end, frame, options))
+      }
+    }
+  }
 
   log_scale = log_of(strip.scale)
   var emphasis = 0.0
-  for target in @by_word[strip.start..strip.end] {
+  for done, target in @by_word[strip.start..strip.end] {
     invariant emphasis >= 0.0
+    invariant every words: List<Word> {
+      every options: Options {
+        if @are_for(words, frame, options) {
+          identical(
+            emphasis,
+            formula.emphasis(
+              words,
+              strip.start,
+              strip.start + done,
+              strip.scale,
+              strip.height,
+              frame,
+              options,
+            ),
+          )
+        }
+      }
+    }
 
     emphasis += target.cost(strip, log_scale, frame)
   }

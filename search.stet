@@ -5,10 +5,12 @@
 
 import ./beam { Choice }
 import ./drafts { Draft }
+import ./formula
 import ./headline { Arrangement, Line }
 import ./outlook { Outlook }
 import ./proofs/blocks
 import ./proofs/heights
+import ./proofs/scores
 import ./request { Request }
 import ./rules
 import ./scoring { Targets }
@@ -21,6 +23,7 @@ pub fn arrangements(request: Request) -> List<Arrangement> {
   proved require rules.do_runs_fit(request, request.words.size)
   proved require rules.is_between_phrases(request, request.words.size)
   claim every each in result { rules.is_unfinished(each, request) }
+  claim every each in result { formula.is_scored(each, request) }
   claim rules.have_different_breaks(result)
   claim every each in result {
     if each.height <= request.frame.height { each.score >= 0.0 }
@@ -80,6 +83,7 @@ fn next_drafts(
   spec end = drafts_by_end.size
 
   proved require targets.word_count() == outlook.word_count() == request.words.size
+  proved require targets.are_for(request.words, request.frame, request.options)
   proved require rules.are_limits_usable(request.words, request.options)
   proved require rules.are_new_lines_usable(request)
   proved require 1 <= end <= request.words.size and rules.do_runs_fit(request, request.words.size)
@@ -125,6 +129,7 @@ fn build(
   proved require every end, drafts in drafts_by_end { are_sound(drafts, end, request) }
   proved require every drafts in drafts_by_end { are_different(drafts) }
   proved require drafts_by_end.size <= request.words.size == targets.word_count()
+  proved require targets.are_for(request.words, request.frame, request.options)
   proved require every choice in choices { choice.is_allowed(request, drafts_by_end) }
   claim are_sound(result, drafts_by_end.size, request)
   claim are_different(result)
@@ -161,6 +166,7 @@ fn extend(request: Request, targets: Targets, draft: Draft, start: Size, end: Si
   proved require rules.are_limits_usable(request.words, request.options)
   proved require draft.is_sound(start, request) and request.may_break(end)
   proved require start < end <= request.words.size == targets.word_count()
+  proved require targets.are_for(request.words, request.frame, request.options)
   proved require rules.is_large_enough(request, start, end)
   proved require rules.skips_no_new_line(request.words, start, end)
   claim result.is_sound(end, request)
@@ -170,7 +176,9 @@ fn extend(request: Request, targets: Targets, draft: Draft, start: Size, end: Si
   strip = request.strip(start, end) else panic("a chosen line is allowed")
   spec line = strip.place(draft.height, request.options)
   proof blocks.one_more_line(draft.all_lines(), draft.height, line, request)
-  draft.followed_by(strip, targets.line_cost(strip, request.frame), request.options)
+  next = draft.followed_by(strip, targets.line_cost(strip, request.frame), request.options)
+  proof scores.one_more_line(draft, next, strip, request)
+  next
 }
 
 spec fn are_sound(drafts: [Draft], end: Int, request: Request) -> Bool {

@@ -1,5 +1,6 @@
 // Scales a run of words to the frame's width, and stacks such runs into a block.
 
+import ./formula
 import ./headline { Frame, Line, Options, Positive, Word }
 import ./rules
 
@@ -20,6 +21,14 @@ pub spec fn Strip.is_in_range(self, frame: Frame) -> Bool {
     and if @is_limited { 0.0 <= @width <= frame.width }
 }
 
+// It has the size and the mark that its words give it.
+pub spec fn Strip.is_fit_of(self, words: [Word], frame: Frame, options: Options) -> Bool {
+  identical(@scale, rules.line_scale(words, @start, @end, frame, options))
+    and identical(@height, rules.line_height(words, @start, @end, frame, options))
+    and identical(@width, rules.natural_width(words, @start, @end) * @scale)
+    and @is_limited == formula.is_limited(words, @start, @end, frame, options)
+}
+
 // Scales words[start..end] to the frame's width, or as near to it as their size limit allows.
 pub fn fit(words: [Word], start: Size, end: Size, frame: Frame, options: Options) -> Strip {
   require start < end <= words.size
@@ -32,6 +41,7 @@ pub fn fit(words: [Word], start: Size, end: Size, frame: Frame, options: Options
   }
 
   claim result.width == natural * result.scale
+  claim result.is_fit_of(words, frame, options)
   claim result.is_in_range(frame)
   claim identical(result.scale, rules.line_scale(words, start, end, frame, options))
   claim identical(result.ascent, rules.natural_ascent(words, start, end) * result.scale)
