@@ -38,8 +38,5 @@ proof fn starts_some_line(word: Int, lines: [Line], at: Int, request: Request) {
     (any line in lines { line.start == word }) and rules.is_between_phrases(request, word)
   }
 
-  prove rules.is_sound_line(lines[at], request)
-
-  if at > 0 { prove rules.is_sound_line(lines[at - 1], request) }
   if word < lines[at].start { starts_some_line(word, lines, at - 1, request) }
 }

@@ -24,7 +24,6 @@ pub proof fn one_more_line(draft: Draft, next: Draft, strip: Strip, request: Req
 
   claim next.is_scored(request)
 
-  prove draft.is_scored(request)
   prove (draft.breaks().last() else 0) == strip.start
   prove identical(next.breaks()[..next.breaks().size - 1], draft.breaks())
 }
@@ -57,7 +56,6 @@ proof fn same_line(a: [Word], b: [Word], start: Int, end: Int, frame: Frame, opt
 
   same_measures(a, b, start, end, options)
   scale = rules.line_scale(a, start, end, frame, options)
-  prove identical(scale, rules.line_scale(b, start, end, frame, options))
   same_emphasis(a, b, start, end, scale, tall, frame, options)
 }
 
@@ -93,8 +91,6 @@ proof fn same_emphasis(
   )
 
   same_totals(a, b, a.size, options)
-  prove identical(formula.base_scale(a, frame, options), formula.base_scale(b, frame, options))
-  prove identical(formula.total_weight(a), formula.total_weight(b))
   if end > 0 {
     same_emphasis(a, b, start, end - 1, scale, tall, frame, options)
   }
