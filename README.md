@@ -61,14 +61,41 @@ GREAT: size 108.1 at (0.0, 178.9)
 GATSBY: size 88.9 at (0.0, 283.8)
 ```
 
-For a picture, build the demo. It draws the three best posters for a text, with gaps of 10 to 40 and centered both ways. Each `*` adds weight to a word, an `@60` after it limits its font size to 60, and a `~` keeps two words together.
+This one keeps a byline apart from its title, since BY starts a new line. Without that, the first choice is MOBY DICK BY over HERMAN MELVILLE.
+
+```stet
+import posters/headline { Frame, Options, Word }
+
+fn main() {
+  texts = ["MOBY", "DICK", "BY", "HERMAN", "MELVILLE"]
+  words = [
+    Word { width: 3.3, space: 0.35, ascent: 0.73, descent: 0.0 },
+    Word { width: 2.7, space: 0.35, ascent: 0.73, descent: 0.0 },
+    Word { width: 1.5, space: 0.35, ascent: 0.73, descent: 0.0, starts_line: true },
+    Word { width: 4.9, space: 0.35, ascent: 0.73, descent: 0.0 },
+    Word { width: 5.3, space: 0.35, ascent: 0.73, descent: 0.0 },
+  ]
+
+  cover = headline.arrange(words, Frame { width: 400.0, height: 120.0 }, Options { gap: 10.0 })[0]
+  for line in cover.lines { Console.print(texts[line.start..line.end].join(" ")) }
+}
+```
+```text
+MOBY DICK
+BY HERMAN MELVILLE
+```
+
+For a picture, build the demo. It draws the three best posters for a text, with gaps of 10 to 40 and centered both ways. Each `*` adds weight to a word, an `@60` after it limits its font size to 60, a `/` at its front starts a new line, and a `~` keeps two words together.
 
     stet build demo/main.stet -o tmp/demo
     tmp/demo 'We all love** New~York in the spring' --height 400 > tmp/posters.svg
     tmp/demo 'The@60 Great** Gatsby**' --height 300 > tmp/gatsby.svg
+    tmp/demo 'A brief history* of time** /Stephen Hawking' --height 120 > tmp/cover.svg
 
 ## What goes in
 Measure every word at the same font size, in the frame's unit. For the tightest block, take `ascent` and `descent` from the word's ink. A `weight` is a relative size, so a 3 asks to be three times as large as a 1. A word may have its own `max_scale`, and a line's size limit is the least of the block's and those of its words. Ranges of words include `start` and leave out `end`.
+
+A word with `starts_line: true` is always the first on its line. Others may follow it there, and the other breaks are still chosen for you. Any number of words may say it, and on the text's first word it changes nothing. It only rules arrangements out: those that are left have the same scales, gaps, positions and scores as they would without it.
 
 | Option | Default | What it does |
 |-|-|-|
@@ -91,6 +118,7 @@ An `Arrangement` has its `lines`, its `height` from the first line's top to the 
 - `too_tall(needed)`: nothing fits, and `needed` is the least height that would do. It can be above 1e9, so check it with `Positive.of` before you make a `Frame` of it.
 - `too_wide(run)`: that word or phrase is wider than the frame at `min_scale`.
 - `limit_too_small(at)`: that word is the first whose own `max_scale` is below `min_scale`.
+- `break_in_phrase(at)`: that word is the first that starts a new line though a phrase keeps it with the word before.
 - `phrase_past_end(phrase)`: the phrase runs past the last word.
 
 ## How they're ranked
@@ -99,17 +127,19 @@ Ideally the words' scales would be in proportion to their weights, and just cove
 - For each limited line, the share of the width that it leaves empty.
 - The share of the frame's height that's left unused after widening, times `height_weight`.
 
-At the default breadth, a text of up to 10 words gets the arrangements with the best scores of all that fit. A longer one may not. In trials on random texts of up to 50 words, a much broader search never found a better first choice at the default `height_weight`. At a `height_weight` of 20, it did for a few texts of 35 or 50 words and a third of those of 100, and at 1,000 it did for most texts of 35 words or more. So raise `breadth` along with it. Texts with a `max_gap` did about as well, or better.
+At the default breadth, a text of up to 10 words gets the arrangements with the best scores of all that fit. A longer one may not. In trials on random texts of up to 50 words, a much broader search never found a better first choice at the default `height_weight`. At a `height_weight` of 20, it did for a few texts of 35 or 50 words and a third of those of 100, and at 1,000 it did for most texts of 35 words or more. So raise `breadth` along with it. Texts with a `max_gap` did about as well, or better. With both a `max_gap` and new lines, about one text of 50 words in a hundred missed its best first choice at the default `height_weight`, by up to an eighth of its score, and none of 35 words or fewer did.
 
 It's meant for short texts: 12 words take under a millisecond, 100 take about 25 ms, and 1,000 take 6 s and 90 MB. Widening adds about a fifth to the time of 100 words. A `count` above `breadth` broadens the search to match, but it only follows arrangements that fit or very nearly do. So a huge `count` is cheap if there are few of those, and runs out of memory if there are millions.
 
 ## What's proved
-The claims are on `arrange`, `breaks` and `word_lefts` in headline.stet, and in proved.stet. rules.stet defines their terms, and proofs/ has the lemmas. They're about floating-point arithmetic as it runs, rounding included.
+The claims are on `arrange`, `breaks` and `word_lefts` in headline.stet, and in proved.stet. rules.stet and formula.stet define their terms, and proofs/ has the lemmas. They're about floating-point arithmetic as it runs, rounding included.
 
 Of every arrangement that `arrange` returns:
 - Each line fills the width, to within a part in 10^12, unless it's marked. A marked line is at its size limit, and is narrower than the frame. No word is larger than its own limit, and each line is within the block's limits.
 - A marked line is at the left, center or right as you asked, to within that rounding, and any other starts at 0. No line starts left of the frame, or sticks out on the right by more than that rounding. `word_lefts` starts each word after the line's `left` and the widths and spaces before it.
 - Every word is there, once and in order, and no protected phrase is broken.
+- Each word that starts a new line is the first on its line, and no line is empty.
+- If two requests differ only in which words start a new line, arrangements with the same breaks have exactly the same score.
 - The lines follow one another with the arrangement's `gap` between them, and its `height` is from the first's top to the last's bottom. No top or bottom is outside the frame, even by rounding. A line's baseline and bottom are where its highest and deepest words put them.
 - That gap is from your `gap` to your `max_gap`, and is your `gap` if you gave no `max_gap` or there are fewer than two lines. At the top, a block starts at exactly 0.
 - To within a part in a billion of the frame's height, a block of two lines or more whose gap is below `max_gap` reaches that height, and one placed in the middle or at the bottom is there. Rounding adds up from line to line, so this is proved for blocks of up to 10,000 lines.
@@ -117,9 +147,10 @@ Of every arrangement that `arrange` returns:
 - No other has the same `breaks()`. Its score is never NaN or negative, and is no lower than the one before it. There are from 1 to `count` of them.
 
 Of its refusals, at any `breadth` and for a text of any length:
-- A text is set whenever there's a way to fit it, unless a phrase runs past the last word. A way fits if its height at the ordinary gap, as the package adds it up, is at most the frame's. `min_scale` only rules out a line that would be wider than the frame at that scale, or has a word whose own limit is below it.
+- A text is set whenever there's a way to fit it, unless a phrase runs past the last word. A way has to keep every phrase and every new line, and fits if its height at the ordinary gap, as the package adds it up, is at most the frame's. `min_scale` only rules out a line that would be wider than the frame at that scale, or has a word whose own limit is below it.
 - You get `phrase_past_end` exactly when a phrase does that, and it names such a phrase.
 - Otherwise you get `limit_too_small` exactly when a word's own limit is below `min_scale`, and it names the first such word.
+- Otherwise you get `break_in_phrase` exactly when a word that starts a new line is in a phrase and isn't that phrase's first, and it names the first such word.
 - `too_wide` names the first word or phrase that's too wide, and then no frame of that width would do, however tall.
 - `too_tall` names the least height that would do. The text is set in any frame of that width that's at least that high, and in none that's lower.
 
@@ -131,6 +162,7 @@ These are only tested, mostly against a model that tries every set of breaks:
 - That scores are finite and follow the formula above.
 - That the search finds the best for up to 10 words, that its estimates are never too high, that a larger `count` broadens it, and that it spends no work on what can't nearly fit.
 - That placing changes no break, scale, mark, gap, score or order.
+- That new lines change no scale, gap or position in the arrangements that are left, and that one on the first word changes nothing.
 - That you get `count` arrangements if that many fit. It's only proved that you get one.
 - The defaults, the wording of each refusal, and the demo.
 

@@ -243,3 +243,17 @@ test "the README's finished poster is where it says" {
     line => [line.scale, line.left, line.baseline].map(x => x.to_fixed(1)).join(" ")
   ) == ["60.0 134.0 60.0", "108.1 0.0 178.9", "88.9 0.0 283.8"]
 }
+
+test "the README's cover keeps its byline apart" {
+  text = "MOBY DICK BY HERMAN MELVILLE"
+  var words =
+    [3.3, 2.7, 1.5, 4.9, 5.3].map(width => Word { width, space: 0.35, ascent: 0.73, descent: 0.0 })
+  frame = Frame { width: 400.0, height: 120.0 }
+  options = Options { gap: 10.0 }
+  expect broken(text, headline.arrange(words, frame, options)[0])
+    == "MOBY DICK BY / HERMAN MELVILLE"
+
+  words[2].starts_line = true
+  expect broken(text, headline.arrange(words, frame, options)[0])
+    == "MOBY DICK / BY HERMAN MELVILLE"
+}
