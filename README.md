@@ -132,31 +132,42 @@ At the default breadth, a text of up to 10 words gets the arrangements with the 
 It's meant for short texts: 12 words take under a millisecond, 100 take about 25 ms, and 1,000 take 6 s and 90 MB. Widening adds about a fifth to the time of 100 words. A `count` above `breadth` broadens the search to match, but it only follows arrangements that fit or very nearly do. So a huge `count` is cheap if there are few of those, and runs out of memory if there are millions.
 
 ## What's proved
-The claims are on `arrange`, `breaks` and `word_lefts` in headline.stet, and in proved.stet. rules.stet and formula.stet define their terms, and proofs/ has the lemmas. They're about floating-point arithmetic as it runs, rounding included.
+The claims are on `arrange`, `breaks` and `word_lefts` in headline.stet, and in proved.stet. rules.stet and formula.stet define their terms, and proofs/ has the lemmas. They're about floating-point arithmetic as it runs, rounding included. None of them says that the chosen breaks are good ones, or that an important word comes out large.
 
 Of every arrangement that `arrange` returns:
-- Each line fills the width, to within a part in 10^12, unless it's marked. A marked line is at its size limit, and is narrower than the frame. No word is larger than its own limit, and each line is within the block's limits.
-- A marked line is at the left, center or right as you asked, to within that rounding, and any other starts at 0. No line starts left of the frame, or sticks out on the right by more than that rounding. `word_lefts` starts each word after the line's `left` and the widths and spaces before it.
-- Every word is there, once and in order, and no protected phrase is broken.
-- Each word that starts a new line is the first on its line, and no line is empty.
+- Every word is there, once and in order. No line is empty, and no protected phrase is broken.
+- Each word that starts a new line is the first on its line.
+- Each line fills the width, unless it's marked. A marked line is at its size limit, and is narrower than the frame.
+- No word is larger than its own limit, and each line is within `min_scale` and `max_scale`.
+- No line sticks out at either side. A marked line is at the left, center or right as you asked, and any other starts at 0.
+- `word_lefts` puts each word after the words and spaces before it, starting from the line's `left`.
+- No line's top or bottom is outside the frame, even by rounding. The block's `height` is from the first top to the last bottom.
+- A line's baseline and bottom are where its highest and deepest words put them. So no word reaches above or below the frame, or comes nearer to another line's words than the arrangement's `gap`.
+- The lines are all that gap apart, and it's between your `gap` and your `max_gap`. It's exactly your `gap` if you gave no `max_gap`, or there are fewer than two lines.
+- With a `max_gap`, a block of two lines or more reaches the frame's height, unless its gap is already at `max_gap`.
+- The block is at the top, middle or bottom as you asked. At the top, it starts at exactly 0.
+
+Of the list that it returns:
+- It has from 1 to `count` arrangements, and no two have the same `breaks()`.
+- The lowest score comes first, and the rest follow in order. No score is NaN or negative.
 - If two requests differ only in which words start a new line, arrangements with the same breaks have exactly the same score.
-- The lines follow one another with the arrangement's `gap` between them, and its `height` is from the first's top to the last's bottom. No top or bottom is outside the frame, even by rounding. A line's baseline and bottom are where its highest and deepest words put them.
-- That gap is from your `gap` to your `max_gap`, and is your `gap` if you gave no `max_gap` or there are fewer than two lines. At the top, a block starts at exactly 0.
-- To within a part in a billion of the frame's height, a block of two lines or more whose gap is below `max_gap` reaches that height, and one placed in the middle or at the bottom is there. Rounding adds up from line to line, so this is proved for blocks of up to 10,000 lines.
-- Drawn on its line's baseline at its line's scale, no word reaches above or below the frame, and each is at least the arrangement's gap above every word of a later line. For each line, that allows for rounding of 10^-12 times the sum of the frame's height and the baseline's distance from 0.
-- No other has the same `breaks()`. Its score is never NaN or negative, and is no lower than the one before it. There are from 1 to `count` of them.
+
+Some of those rules allow for rounding:
+- A line's width and alignment may be off by a part in 10^12 of the frame's width.
+- A word's top and bottom may be off by a part in 10^12 of the frame's height plus its baseline's distance from 0.
+- Reaching the frame's height, its middle or its bottom may be off by a part in a billion of that height. Rounding adds up from line to line, so those three are only proved for blocks of up to 10,000 lines.
 
 Of its refusals, at any `breadth` and for a text of any length:
-- A text is set whenever there's a way to fit it, unless a phrase runs past the last word. A way has to keep every phrase and every new line, and fits if its height at the ordinary gap, as the package adds it up, is at most the frame's. `min_scale` only rules out a line that would be wider than the frame at that scale, or has a word whose own limit is below it.
-- You get `phrase_past_end` exactly when a phrase does that, and it names such a phrase.
-- Otherwise you get `limit_too_small` exactly when a word's own limit is below `min_scale`, and it names the first such word.
-- Otherwise you get `break_in_phrase` exactly when a word that starts a new line is in a phrase and isn't that phrase's first, and it names the first such word.
-- `too_wide` names the first word or phrase that's too wide, and then no frame of that width would do, however tall.
+- You get `phrase_past_end` exactly when a phrase runs past the last word, and it names such a phrase.
+- Otherwise the text is set whenever there's a way to fit it. A way has to keep every phrase and every new line, and be no taller than the frame before its gaps are widened. `min_scale` only rules out a line that would be wider than the frame at that scale, or that has a word whose own limit is below it.
+- With no phrase past the end, you get `limit_too_small` exactly when a word's own limit is below `min_scale`, and it names the first such word.
+- With neither of those faults, you get `break_in_phrase` exactly when a word that starts a new line is in a phrase and isn't that phrase's first. It names the first such word.
+- `too_wide` names the first word or phrase that's too wide, where phrases that share a word count as one. No frame of that width would do, however tall.
 - `too_tall` names the least height that would do. The text is set in any frame of that width that's at least that high, and in none that's lower.
 
-`arrange` always ends. Unless memory runs out, it can only panic in one place.
+`arrange` always ends. Unless memory runs out, it can only panic if a logarithm in a score isn't finite. The prover can't follow `ln`, so **that's checked on every call**, and the proof that no score is NaN relies on the check. That the check never fails is only tested, at the corners of the numbers' ranges and on generated numbers.
 
-**That place is checked at run time.** The prover can't follow `ln`, so each logarithm in a score is checked to be finite, on every call. The proof that a score isn't NaN starts from that check. That the check never fails is only tested, at the corners of the numbers' ranges and on generated ones. The rules on `Word`, `Phrase`, `Frame` and `Options` are checked when you make one, and `word_lefts` checks that it's given enough words.
+Two mistakes of a caller's also panic: making a `Word`, `Phrase`, `Frame` or `Options` that breaks its rule, and giving `word_lefts` too few words.
 
 These are only tested, mostly against a model that tries every set of breaks:
 - That scores are finite and follow the formula above.
