@@ -36,3 +36,25 @@ README.md or NOTES.md names each of these.
 - Grids of equal words, whose answer is known. Texts of up to 80 words with a `count` of a billion, at just the height that `too_tall` names and at the next number below it. All were right, and quick.
 - Blocks of 20,000 lines, which is past what's proved about widening and placing. They were still within a part in a billion. 100,000 lines didn't panic. The times in README.md hold.
 - README.md's three examples, from another project, and the demo with empty text, stray marks, odd spaces, bad bytes and bad heights. I read the demo's SVG as text, and didn't see it drawn.
+
+## 2027-01-09, at 99e91a8
+I found no new bug. The one above is still there, and one of the known gaps is much worse than its figures above suggest. Words here are measured by demo/font.stet, the frame is 400 wide, the gap is 10, and other options are at their defaults.
+
+### Another way to meet the bug above
+Lowering a small word's weight can empty the frame too, so a cure should be tried on that. At height 200, THE GREAT GATSBY comes back as THE GREAT over GATSBY, which fills 63%. With THE at weight 0.01, the first choice is one line at size 36 that fills 14%. That takes an extreme weight: at 0.02 the order is right.
+
+### Known gaps, for the owner to decide
+- **When a long text misses its best, it can miss badly, with no warning.** Raising `height_weight` can then give a block that's both shorter and far less even, though README.md offers it as the way to come nearer the frame's height. I don't count it as a bug, since only texts of up to 10 words are promised their best, and README.md says to raise `breadth` too.
+  - Take the Gettysburg Address's first 102 words, up to "we should do this.", with no weights and each sentence starting a new line, at height 700 and `min_scale` 20. At the default `height_weight`, the block is 699.8 high, with sizes from 21 to 38. At 20, which README.md suggests, it's 679.4 high, and PROPER is alone at size 88 among lines of 21 to 28. All five arrangements are like that. It scores 0.902, where the default's block would score 0.039. A `breadth` of 512 cures it.
+  - That's rare. Of about 9,500 requests of 51 to 102 words with a `min_scale`, 2 came out shorter at 20 than at 2 by over 2% of the frame. None of about 6,300 of 24 to 48 words did.
+  - It's usual if a caller gives a huge `height_weight` to mean "fill the frame". At 10,000, all of 60 texts of 50 words scored over twice what another arrangement would. The Address's first 54 words, at height 560 with no new lines or `min_scale`, then have 43 words on one line at size 2.4, over CAN at 171. That block is slightly shorter than the one at 20, whose sizes are from 18 to 51.
+- **A letter's ink can stick out at the side,** since a word's width is taken as given. In the demo's font, J reaches 0.056 of its size to the left, and K 0.030 to the right. The demo's margin has room for that, but a caller who clips at the frame would cut those letters.
+
+### What I tried
+- About 8,000 texts of 12 to 35 words, shaped like a title with small print, with limits, new lines and widening, against a search of breadth 6,000. I compared the first choice, the last and how many there were. One text of 35 words missed its first choice, by 2% of the score.
+- About 50,000 requests of 12 to 200 words of real prose, each at several values of `height_weight`, scoring one value's answer by another's. That found the gap above.
+- 40 real headlines, changing one thing at a time: a small word's weight lowered, a small word given its own limit, a weight of 2 or 3 in 24 frames, and the frame made taller in 60 steps. Apart from the weight of 0.01, I saw no first choice that an owner couldn't fairly want.
+- 3,000 requests restated in other units for the font and the frame, with all their weights multiplied. The scores were the same, and so was whether they were refused.
+- The package in a web page, in Stet's simulated browser, with 8, 100 and 2,000 words. The first choices had the same scores, heights and gaps as a native build's, to the last digit.
+- Far too much text for the frame. It's refused in 0.2 s for 1,000 words, 2 s for 2,000 and 14 s for 4,000.
+- The demo's 45 glyphs and its space, against DejaVu Sans Bold's own file. They all match. Its SVG is well-formed XML, and it handles lone punctuation, a leading dash and odd sizes after an `@`. There's no browser here, so I didn't see it drawn either.
