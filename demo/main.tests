@@ -11,6 +11,14 @@ test "a small word isn't blown up just to fill the frame" {
     == ["IT WAS THE", "BEST", "OF TIMES,", "IT WAS THE", "WORST", "OF TIMES"]
 }
 
+test "a third star doesn't shrink a word" {
+  marked = each("We want** you", "We want*** you")
+  expect best_lines(marked, 400.0) == ["WE", "WANT", "YOU"]
+
+  first = arrange(read_wording(marked), Frame { width: 400.0, height: 400.0 })[0]
+  expect first.lines[1].scale.to_fixed(2) == "117.79"
+}
+
 test "a tilde keeps words together" {
   expect best_lines("New York**", 560.0) == ["NEW", "YORK"]
   expect best_lines("New~York**", 560.0) == ["NEW YORK"]
