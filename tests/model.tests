@@ -352,6 +352,19 @@ test "the space after the last word changes nothing" (
   expect found == (headline.arrange(respaced, frame, options, phrases) catch _ { [] })
 }
 
+test "only the weights' ratios matter" (text: Sketches, settings: Settings, boost: u8) {
+  Case { words, phrases, frame, options } = case_of(text, settings)
+  var uneven = copy words
+  uneven[0].weight = words[0].weight + F64(boost)
+  found = headline.arrange(uneven, frame, options, phrases) catch _ { [] }
+  for factor in [1e-9, 7.0, 1e6] {
+    scaled = uneven.map(word => Word { ..word, weight: word.weight * factor })
+    again = headline.arrange(scaled, frame, options, phrases) catch _ { [] }
+    expect again.size == found.size
+    for rank, block in again { expect block.score.is_near(found[rank].score, 1e-9) }
+  }
+}
+
 // All that placing has to leave alone.
 fn unplaced(block: Arrangement) -> (F64, F64, List<(Size, F64, F64, Bool)>) {
   (

@@ -1,6 +1,7 @@
 // What a weight does to the first choice. The frame is always 400 wide, and the gap is 10.
 
 import headline { Arrangement, Frame, Options, Positive, Word }
+import ../demo/font
 import ./helpers { broken }
 
 fn ranked(words: [Word], height: Positive) -> List<Arrangement> {
@@ -32,4 +33,113 @@ test "equal weights give the same scores as none" {
   found = ranked(capitals([(2.9, weight), (1.1, weight), (2.0, weight)]), 200.0)
   expect found.map(each => "{broken("LOVE IS ALL", each)}: {each.score.to_fixed(3)}")
     == ["LOVE / IS ALL: 0.064", "LOVE IS ALL: 2.103"]
+}
+
+const headlines: List<Text> = [
+  "Love is all",
+  "We want you",
+  "The Great Gatsby",
+  "Keep calm and carry on",
+  "Make love not war",
+  "Just do it",
+  "Yes we can",
+  "I have a dream",
+  "Gone with the wind",
+  "To kill a mockingbird",
+  "Pride and prejudice",
+  "War and peace",
+  "The old man and the sea",
+  "A brief history of time",
+  "Man walks on moon",
+  "Dewey defeats Truman",
+  "Nixon resigns",
+  "Titanic sinks four hours after hitting iceberg",
+  "Headless body in topless bar",
+  "Ford to city: drop dead",
+  "Wall St. lays an egg",
+  "Loose lips sink ships",
+  "We can do it!",
+  "Your country needs you",
+  "Dig for victory",
+  "All you need is love",
+  "Less is more",
+  "Stay hungry, stay foolish",
+  "The medium is the message",
+  "To be or not to be",
+  "May the force be with you",
+  "The show must go on",
+  "One flew over the cuckoo's nest",
+  "The sound of music",
+  "Back to the future",
+  "No country for old men",
+  "Give peace a chance",
+  "Votes for women",
+  "Think different",
+  "The only thing we have to fear is fear itself",
+]
+
+// The first choices for a headline with no weights, and with a weight on words[at].
+type Trial { at: Size, plain: Arrangement, weighted: Arrangement }
+
+// Weights each word of each headline in turn, in four frames.
+fn trials(weight: Positive) -> List<Trial> {
+  var all = List<Trial>()
+  for text in headlines {
+    words = text.upper_ascii().words().map(word => font.measure(word, 1.0) else panic("no glyph"))
+    for height in [120.0, 200.0, 400.0, 560.0] {
+      plain = ranked(words, height)[0]
+      for at in 0..words.size {
+        var marked = copy words
+        marked[at].weight = weight
+        all.push(Trial { at, plain, weighted: ranked(marked, height)[0] })
+      }
+    }
+  }
+
+  all
+}
+
+// Returns the scale of words[at], and that of the largest other word.
+fn sizes(block: Arrangement, at: Size) -> (F64, F64) {
+  var by_word = block.lines.flat_map(line => List.filled(line.end - line.start, line.scale))
+  own = by_word.remove(at)
+  (own, by_word.max() else panic("a headline has two words"))
+}
+
+// The word is smaller, it's no larger beside the largest other word, and the block is shorter.
+fn Trial.is_spoiled_by_more(self) -> Bool {
+  (own, other) = sizes(@weighted, @at)
+  (plain_own, plain_other) = sizes(@plain, @at)
+  own < plain_own and own / other <= plain_own / plain_other and @weighted.height < @plain.height
+}
+
+// The largest other word is smaller, the word is no smaller beside it, and the block is shorter.
+fn Trial.is_spoiled_by_less(self) -> Bool {
+  (own, other) = sizes(@weighted, @at)
+  (plain_own, plain_other) = sizes(@plain, @at)
+  other < plain_other
+    and own / other >= plain_own / plain_other
+    and @weighted.height < @plain.height
+}
+
+fn Trial.stands_out(self) -> Bool {
+  (own, other) = sizes(@weighted, @at)
+  own > other
+}
+
+test "more weight spoils at most one first choice in a hundred" {
+  all = trials(each(2.0, 3.0, 4.0, 10.0, 20.0, 100.0, 1e9))
+  expect all.count(trial => trial.is_spoiled_by_more()) <= all.size / 100
+}
+
+test "less weight spoils at most one first choice in a hundred" {
+  all = trials(each(0.3, 0.01, 1e-9))
+  expect all.count(trial => trial.is_spoiled_by_less()) <= all.size / 100
+}
+
+// Ignoring the weights would spoil nothing. The owner asks for nine tenths of these counts, which
+// are what sizes in strict proportion to the weights get.
+test "a weight of 2 or 3 often makes its word the largest" {
+  (weight, usual) = each((2.0, 220), (3.0, 251))
+  expect 10 * trials(weight).count(trial => trial.stands_out()) >= 9 * usual
 }
