@@ -16,8 +16,11 @@
 10. However a block is widened and placed, no line's top or bottom is outside the frame, even by rounding. Its words stay inside and apart, as in rule 4.
 11. In every arrangement that I get, a word that I said starts a new line is the first on its line.
 12. Asking for a new line never changes the score of an arrangement that already breaks there.
+13. On real headlines, giving a word more weight spoils at most one first choice in a hundred. README.md says what spoiled means.
 
 ## Other rules
+- At weights 2 and 3, a word is larger than all the others at least nine tenths as often as it would be if ideal sizes had no lower limit.
+- Giving a word less weight also spoils at most one first choice in a hundred. Here that means that the largest other word is smaller, the light word is no smaller relative to it, and the block is shorter.
 - Phrases that share a word are kept on one line together. A phrase of one word or none changes nothing, unless it's past the end of the text.
 - A text with no words has one arrangement, with no lines, a height of 0 and the ordinary gap, wherever it's placed.
 - A line that reaches the full width exactly at its size limit isn't marked, and one that does so at `min_scale` is allowed. That goes by its width times the scale in floating point, where 1.1 × 30 is 33 but 1.1 × 50 is just over 55.

@@ -93,7 +93,7 @@ For a picture, build the demo. It draws the three best posters for a text, with 
     tmp/demo 'A brief history* of time** /Stephen Hawking' --height 120 > tmp/cover.svg
 
 ## What goes in
-Measure every word at the same font size, in the frame's unit. For the tightest block, take `ascent` and `descent` from the word's ink. A `weight` is a relative size, so a 3 asks to be three times as large as a 1. A word may have its own `max_scale`, and a line's size limit is the least of the block's and those of its words. Ranges of words include `start` and leave out `end`.
+Measure every word at the same font size, in the frame's unit. For the tightest block, take `ascent` and `descent` from the word's ink. A `weight` is a relative size, so a 3 asks to be three times as large as a 1, and only the weights' ratios matter. Past about 4 to 1, more weight makes little difference. A word may have its own `max_scale`, and a line's size limit is the least of the block's and those of its words. Ranges of words include `start` and leave out `end`.
 
 A word with `starts_line: true` is always the first on its line. Others may follow it there, and the other breaks are still chosen for you. Any number of words may say it, and on the text's first word it changes nothing. It only rules arrangements out: those that are left have the same scales, gaps, positions and scores as they would without it.
 
@@ -122,10 +122,12 @@ An `Arrangement` has its `lines`, its `height` from the first line's top to the 
 - `phrase_past_end(phrase)`: the phrase runs past the last word.
 
 ## How they're ranked
-Ideally the words' scales would be in proportion to their weights, and just cover the frame at the ordinary gap. A lower score is better, and it adds up:
+Ideally the words' scales would be in proportion to their weights, and just cover the frame at the ordinary gap. But no word's ideal scale is less than half of what it would be with no weights, so that a heavy word can't push the rest toward nothing. A lower score is better, and it adds up:
 - For each word, ln(scale / ideal scale) squared, times its share of all the weight. If the word is too large, twice the share of the frame that it covers is added to that share, which keeps an "of" from upstaging the rest.
 - For each limited line, the share of the width that it leaves empty.
 - The share of the frame's height that's left unused after widening, times `height_weight`.
+
+On real headlines, giving a word more weight spoils at most one first choice in a hundred. A first choice is spoiled if, compared with no weight, the word is smaller, it's no larger relative to the largest other word, and the block is shorter. That's tested on 40 headlines in four frames, with each word in turn at weights 2, 3, 4, 10, 20, 100 and a billion.
 
 At the default breadth, a text of up to 10 words gets the arrangements with the best scores of all that fit. A longer one may not. In trials on random texts of up to 50 words, a much broader search never found a better first choice at the default `height_weight`. At a `height_weight` of 20, it did for a few texts of 35 or 50 words and a third of those of 100, and at 1,000 it did for most texts of 35 words or more. So raise `breadth` along with it. Texts with a `max_gap` did about as well, or better. With both a `max_gap` and new lines, about one text of 50 words in a hundred missed its best first choice at the default `height_weight`, by up to an eighth of its score, and none of 35 words or fewer did.
 
@@ -171,6 +173,7 @@ Two mistakes of a caller's also panic: making a `Word`, `Phrase`, `Frame` or `Op
 
 These are only tested, mostly against a model that tries every set of breaks:
 - That scores are finite and follow the formula above.
+- That a weight rarely spoils a first choice, that a 2 or a 3 often makes its word the largest, and that only the weights' ratios matter.
 - That the search finds the best for up to 10 words, that its estimates are never too high, that a larger `count` broadens it, and that it spends no work on what can't nearly fit.
 - That placing changes no break, scale, mark, gap, score or order.
 - That new lines change no scale, gap or position in the arrangements that are left, and that one on the first word changes nothing.

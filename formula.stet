@@ -74,7 +74,7 @@ pub spec fn emphasis(
 ) -> F64 {
   if not (0 <= start < end <= words.size) { return 0.0 }
   word = words[end - 1]
-  error = scale.ln() - (base_scale(words, frame, options) * word.weight).ln()
+  error = scale.ln() - ideal_scale(words, word.weight, frame, options).ln()
   share = word.weight / total_weight(words)
   covered = word.width * scale * tall / (frame.width * frame.height)
   emphasis(words, start, end - 1, scale, tall, frame, options)
@@ -83,7 +83,17 @@ pub spec fn emphasis(
 
 pub spec fn total_weight(words: [Word]) -> F64 { words.sum(word => F64(word.weight)) }
 
-// The ideal scale of a word of weight 1.
+// It's in proportion to the weight, but at least half of what it would be with no weights.
+pub spec fn ideal_scale(words: [Word], weight: F64, frame: Frame, options: Options) -> F64 {
+  max(
+    base_scale(words, frame, options) * weight,
+    0.5 * base_scale(unweighted(words), frame, options),
+  )
+}
+
+pub spec fn unweighted(words: [Word]) -> [Word] { words.map(word => Word { ..word, weight: 1.0 }) }
+
+// The scale for a weight of 1 at which the words would cover the frame.
 pub spec fn base_scale(words: [Word], frame: Frame, options: Options) -> F64 {
   opaque
 

@@ -31,6 +31,7 @@ pub data Word {
   ascent: Offset,
   descent: Offset,
   // How large the word should be beside the others: 3 asks for three times the size of a 1.
+  // However light it is, it asks for at least half the size that it would with no weights.
   weight: Positive = 1.0,
   // The word's line stops growing at this scale, as it does at the block's max_scale.
   max_scale: Positive? = none,

@@ -9,6 +9,11 @@ import ./strips { Strip }
 // cheapest way to fill a frame would be to give a short word such as "of" a huge line of its own.
 const upstaging_weight = 2.0
 
+// No word's ideal size is below this share of what it would be with no weights. A heavy word can't
+// outgrow the frame's width, so without this a large ratio would ask for all the others to be tiny.
+// The way to get that is to crowd the words onto a few lines, which shrinks the heavy one too.
+const least_ideal_share = 0.5
+
 // A word's ideal size, its share of all the weight, and its width at scale 1. Sizes are compared by
 // their logarithms, so that half the size is as bad as twice the size.
 type Target { log_scale: LogScale, share: F64, width: Positive }
@@ -25,7 +30,7 @@ pub spec fn Targets.are_for(self, words: [Word], frame: Frame, options: Options)
   opaque
 
   @by_word.size == words.size and every at, target in @by_word {
-    identical(target.log_scale, (formula.base_scale(words, frame, options) * words[at].weight).ln())
+    identical(target.log_scale, formula.ideal_scale(words, words[at].weight, frame, options).ln())
       and identical(target.share, words[at].weight / formula.total_weight(words))
       and identical(target.width, words[at].width)
   }
@@ -35,12 +40,14 @@ pub spec fn Targets.are_for(self, words: [Word], frame: Frame, options: Options)
 pub fn Targets.new(words: [Word], frame: Frame, options: Options) -> Targets {
   claim result.word_count() == words.size and result.are_for(words, frame, options)
 
-  base = base_scale(words, frame, options)
   total_weight = words.sum(word => F64(word.weight))
   prove if words.size > 0 { 1e-9 <= total_weight <= 1e30 }
+  base = base_scale(words, frame, options)
+  unweighted = words.map(word => Word { ..word, weight: 1.0 })
+  least = least_ideal_share * base_scale(unweighted, frame, options)
   Targets {
     by_word: words.map(word => Target {
-      log_scale: log_of(base * word.weight),
+      log_scale: log_of(max(base * word.weight, least)),
       share: word.weight / total_weight,
       width: word.width,
     }),
@@ -53,8 +60,8 @@ pub fn log_of(scale: F64) -> LogScale {
   LogScale.of(scale.ln()) else panic("a scale is positive and finite")
 }
 
-// Returns the ideal scale of a word of weight 1. At scale s, a word and the gap under it cover
-// (s * width) * (s * height + gap), so this solves a quadratic.
+// Returns the scale for a weight of 1 at which the words would cover the frame. At scale s, a word
+// and the gap under it cover (s * width) * (s * height + gap), so this solves a quadratic.
 fn base_scale(words: [Word], frame: Frame, options: Options) -> F64 {
   claim identical(result, formula.base_scale(words, frame, options))
 

@@ -14,9 +14,17 @@ test "lines cost nothing if they fill the frame with sizes in proportion to the 
   }
 }
 
+test "no word's ideal size is below half of what it would be with no weights" {
+  // With no weights, both words would be at scale 2.
+  words = [square(each(3.0, 100.0, 1e9)), square(1.0)]
+  frame = Frame { width: 8.0, height: 1.0 }
+  at_one = strips.fit(words, 1, 2, Frame { width: 1.0, height: 1.0 }, Options {})
+  expect Targets.new(words, frame, Options {}).line_cost(at_one, frame) < 1e-20
+}
+
 test "the same error costs more in a more important word" {
-  words = [square(3.0), square(1.0)]
-  frame = Frame { width: 10.0, height: 1.0 }
+  words = [square(3.0), square(1.0), square(1.0)]
+  frame = Frame { width: 11.0, height: 1.0 }
   targets = Targets.new(words, frame, Options {})
   half_size = Strip { ..strips.fit(words, 0, 1, frame, Options {}), scale: 1.5 }
   minor_half_size = Strip { ..strips.fit(words, 1, 2, frame, Options {}), scale: 0.5 }
@@ -38,11 +46,11 @@ test "a limited line costs the share of the width that it leaves empty" {
 }
 
 test "a word that's too large also costs by how much of the frame it covers" {
-  words = [square(3.0), square(1.0)]
-  frame = Frame { width: 10.0, height: 1.0 }
+  words = [square(3.0), square(1.0), square(1.0)]
+  frame = Frame { width: 11.0, height: 1.0 }
   double_size = strips.fit(words, 1, 2, Frame { width: 2.0, height: 1.0 }, Options {})
   cost = Targets.new(words, frame, Options {}).line_cost(double_size, frame)
-  expect cost.is_near((0.25 + 2.0 * 0.4) * F64(2).ln().powi(2), 1e-12)
+  expect cost.is_near((0.2 + 2.0 * 4.0 / 11.0) * F64(2).ln().powi(2), 1e-12)
 }
 
 test "every positive, finite number has a logarithm that's in range" {

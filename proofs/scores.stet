@@ -91,6 +91,7 @@ proof fn same_emphasis(
   )
 
   same_totals(a, b, a.size, options)
+  same_totals(formula.unweighted(a), formula.unweighted(b), a.size, options)
   if end > 0 {
     same_emphasis(a, b, start, end - 1, scale, tall, frame, options)
   }

@@ -89,8 +89,15 @@ fn Case.base_scale(self) -> F64 {
   low
 }
 
+// No word's ideal scale is below half of what it would be with no weights.
+fn Case.ideal_scales(self) -> List<F64> {
+  even = Case { ..self, words: @words.map(word => Word { ..word, weight: 1.0 }) }.base_scale()
+  base = @base_scale()
+  @words.map(word => if base * word.weight < even / 2.0 { even / 2.0 } else { base * word.weight })
+}
+
 // Returns none if the breaks cut a phrase, miss a new line or need a line that's too small.
-fn Case.candidate(self, breaks: List<Size>, base_scale: F64) -> Candidate? {
+fn Case.candidate(self, breaks: List<Size>, ideals: [F64]) -> Candidate? {
   if @phrases.any(phrase => breaks.any(at => phrase.start < at and at < phrase.end)) { return none }
   for at in 1..@words.size {
     if @words[at].starts_line and not breaks.has(at) { return none }
@@ -98,7 +105,8 @@ fn Case.candidate(self, breaks: List<Size>, base_scale: F64) -> Candidate? {
 
   var height = @options.gap * F64(breaks.size - 1), score = 0.0
   for index, end in breaks {
-    line = @words[(breaks.get(index - 1) else 0)..end]
+    start = breaks.get(index - 1) else 0
+    line = @words[start..end]
     width = line.sum(word => word.width + word.space) - line[line.size - 1].space
     var scale = min(@frame.width / width, @options.max_scale else F64.infinity())
     for word in line { scale = min(scale, word.max_scale else F64.infinity()) }
@@ -107,9 +115,9 @@ fn Case.candidate(self, breaks: List<Size>, base_scale: F64) -> Candidate? {
     descent = try line.map(word => F64(word.descent)).max()
     height += scale * (ascent + descent)
     score += 1.0 - width * scale / @frame.width
-    for word in line {
+    for at, word in line {
       share = word.weight / @words.sum(each => F64(each.weight))
-      ratio = scale / (base_scale * word.weight)
+      ratio = scale / ideals[start + at]
       area = word.width * (ascent + descent) * scale * scale / @frame.width / @frame.height
       score += share * ratio.ln().powi(2) + 2.0 * area * max(ratio, 1.0).ln().powi(2)
     }
@@ -127,7 +135,7 @@ fn Case.candidate(self, breaks: List<Size>, base_scale: F64) -> Candidate? {
 }
 
 fn Case.candidates(self) -> List<Candidate> {
-  base_scale = @base_scale()
+  ideals = @ideal_scales()
   var all = List<Candidate>()
   for bits in 0..1 << (@words.size - 1) {
     var breaks = List<Size>()
@@ -136,7 +144,7 @@ fn Case.candidates(self) -> List<Candidate> {
     }
 
     breaks.push(@words.size)
-    if @candidate(breaks, base_scale) is some(found) { all.push(found) }
+    if @candidate(breaks, ideals) is some(found) { all.push(found) }
   }
 
   all
@@ -271,16 +279,16 @@ test "even the narrowest search finds as many as were asked for" (
 
 // With words that are all alike, a score only depends on how many lines there are of each length.
 // So the best score is that of some arrangement whose lines never get longer.
-fn Case.best_score_from(self, breaks: List<Size>, longest: Int, base_scale: F64) -> F64 {
+fn Case.best_score_from(self, breaks: List<Size>, longest: Int, ideals: [F64]) -> F64 {
   done = breaks.last() else 0
   if done == @words.size {
-    found = @candidate(breaks, base_scale) else panic("there are no phrases or limits")
+    found = @candidate(breaks, ideals) else panic("there are no phrases or limits")
     return if found.height <= @frame.height { found.score } else { F64.infinity() }
   }
 
   var best = F64.infinity()
   for length in 1..=min(longest, @words.size - done) {
-    best = min(best, @best_score_from(breaks + [done + length], length, base_scale))
+    best = min(best, @best_score_from(breaks + [done + length], length, ideals))
   }
 
   best
@@ -291,7 +299,7 @@ test "30 words that are all alike don't crowd out their best arrangement" {
   frame = Frame { width: 600.0, height: each(735.0, 1230.0, 1335.0, 1635.0, 1740.0) }
   case = Case { words, phrases: [], frame, options: Options { gap: 6.0 } }
   found = headline.arrange(words, frame, case.options)
-  expect found[0].score.is_near(case.best_score_from([], 30, case.base_scale()), 1e-9)
+  expect found[0].score.is_near(case.best_score_from([], 30, case.ideal_scales()), 1e-9)
 }
 
 // The first nine words are so flat that all 256 ways to break them are within a band of each other,
