@@ -18,6 +18,11 @@ pub fn broken(text: Str, arrangement: Arrangement) -> Text {
   arrangement.lines.map(line => words[line.start..line.end].join(" ")).join(" / ")
 }
 
+// Returns what a block that was scored at one height weight would score at another.
+pub fn rescored(block: Arrangement, frame: Frame, from: F64, to: F64) -> F64 {
+  block.score + (to - from) * (1.0 - block.height / frame.height)
+}
+
 pub fn expect_rules(
   found: [Arrangement],
   words: [Word],
