@@ -2,7 +2,7 @@
 
 import headline { Alignment, Arrangement, Frame, Options, Phrase, Placement, Word }
 import random
-import ./helpers { expect_rules }
+import ./helpers { expect_rules, rescored }
 
 type Small = Int where 0 <= it <= 5
 
@@ -346,6 +346,34 @@ test "a count above the breadth gets what a search of that breadth would" (
   narrow = headline.arrange(words, frame, Options { ..options, breadth: 1 }, phrases) catch _ { [] }
   matched = Options { ..options, breadth: options.count }
   expect narrow == (headline.arrange(words, frame, matched, phrases) catch _ { [] })
+}
+
+// A narrow search misses its best in a text of this length, as the default does in a long one.
+test "a raised height weight does as well as the first choices at 2 and at 20 would" (
+  seed: u64,
+  settings: Settings,
+  breadth: Small,
+) {
+  var text = random_text(20, seed)
+  text[7].starts_line = true
+  text[12].ties = 4
+  Case { words, phrases, frame, options } = case_of(text, settings)
+  narrow = Options { ..options, breadth: 1 + breadth }
+  var bounds = List<(F64, Arrangement)>()
+  for height_weight in [2.0, 2.5, 20.0, 21.0, 1e4, 1e9] {
+    raised = Options { ..narrow, height_weight }
+    found = headline.arrange(words, frame, raised, phrases) catch _ {
+      expect bounds.is_empty()
+      return
+    }
+
+    expect_rules(found, words, frame, raised, phrases)
+    for (lower, first) in bounds {
+      expect found[0].score <= rescored(first, frame, lower, height_weight) + 1e-12 * height_weight
+    }
+
+    if height_weight == 2.0 or height_weight == 20.0 { bounds.push((height_weight, found[0])) }
+  }
 }
 
 test "the space after the last word changes nothing" (
