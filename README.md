@@ -131,7 +131,9 @@ On real headlines, giving a word more weight spoils at most one first choice in 
 
 At the default breadth, a text of up to 10 words gets the arrangements with the best scores of all that fit. A longer one may not. In trials on random texts of up to 50 words, a much broader search never found a better first choice at the default `height_weight`. At a `height_weight` of 20, it did for a few texts of 35 or 50 words and a third of those of 100, and at 1,000 it did for most texts of 35 words or more. So raise `breadth` along with it. Texts with a `max_gap` did about as well, or better. With both a `max_gap` and new lines, about one text of 50 words in a hundred missed its best first choice at the default `height_weight`, by up to an eighth of its score, and none of 35 words or fewer did.
 
-It's meant for short texts: 12 words take under a millisecond, 100 take about 25 ms, and 1,000 take 6 s and 90 MB. Widening adds about a fifth to the time of 100 words. A `count` above `breadth` broadens the search to match, but it only follows arrangements that fit or very nearly do. So a huge `count` is cheap if there are few of those, and runs out of memory if there are millions.
+Raising `height_weight` above the default never gives you a first choice that scores worse than the default's first choice would at your `height_weight`. Above 20, the same goes for the first choice at 20. The search is run at those weights too, so it takes about twice as long above 2, and up to three times above 20. The later choices have no such promise.
+
+It's meant for short texts: at the default `height_weight`, 12 words take under a millisecond, 100 take about 25 ms, and 1,000 take 6 s and 90 MB. Widening adds about a fifth to the time of 100 words. A `count` above `breadth` broadens the search to match, but it only follows arrangements that fit or very nearly do. So a huge `count` is cheap if there are few of those, and runs out of memory if there are millions.
 
 ## What's proved
 The claims are on `arrange`, `breaks` and `word_lefts` in headline.stet, and in proved.stet. rules.stet and formula.stet define their terms, and proofs/ has the lemmas. They're about floating-point arithmetic as it runs, rounding included. None of them says that the chosen breaks are good ones, or that an important word comes out large.

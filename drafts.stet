@@ -46,6 +46,14 @@ pub fn Draft.next_slack(self, start: Size, options: Options) -> F64 {
   if start == 0 { 0.0 } else { @slack + scoring.slack_per_gap(options) }
 }
 
+pub fn Draft.fits(self, request: Request) -> Bool { @height <= request.frame.height }
+
+// Returns the score of a draft that holds all the words.
+pub fn Draft.score(self, request: Request) -> F64 {
+  Request { frame, options, .. } = request
+  @cost + scoring.unused_height_cost(min(@height + @slack, frame.height), frame, options)
+}
+
 pub fn Draft.line_list(self) -> List<Line> {
   claim identical(result, @all_lines())
 

@@ -1,10 +1,14 @@
 // What the caller asked for, and which lines that allows.
 
-import ./headline { Frame, Options, Phrase, Word }
+import ./headline { Distance, Frame, Options, Phrase, Word }
 import ./rules
 import ./strips { Strip }
 
 pub data Request { words: [Word], phrases: [Phrase], frame: Frame, options: Options }
+
+pub fn Request.with_height_weight(self, height_weight: Distance) -> Request {
+  Request { ..self, options: Options { ..@options, height_weight } }
+}
 
 // Whether a line may end just before words[at], and another start there.
 pub fn Request.may_break(self, at: Size) -> Bool {

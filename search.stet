@@ -6,7 +6,7 @@
 import ./beam { Choice }
 import ./drafts { Draft }
 import ./formula
-import ./headline { Arrangement, Line }
+import ./headline { Arrangement, Distance, Line }
 import ./outlook { Outlook }
 import ./proofs/blocks
 import ./proofs/heights
@@ -14,6 +14,10 @@ import ./proofs/scores
 import ./request { Request }
 import ./rules
 import ./scoring { Targets }
+
+// The outlook rounds heights, and the height weight multiplies that error, so a high one can lead
+// the search far astray. It's then run at these too, which are the default and the README's advice.
+const safer_height_weights: List<Distance> = [2.0, 20.0]
 
 // Returns arrangements of all the words, in no order, stacked down from 0 with the ordinary gap.
 // Some may be taller than the frame.
@@ -36,6 +40,33 @@ pub fn arrangements(request: Request) -> List<Arrangement> {
     }
   }
 
+  var found = whole_drafts(request)
+  for height_weight in safer_height_weights {
+    if height_weight < request.options.height_weight {
+      add_better(edit found, whole_drafts(request.with_height_weight(height_weight)), request)
+    }
+  }
+
+  found.map(draft => Arrangement {
+    lines: draft.line_list(),
+    height: draft.height,
+    gap: request.options.gap,
+    score: draft.score(request),
+  })
+}
+
+// Adds those of the others that fit, and beat all that were found to fit. So none is there twice.
+fn add_better(edit found: List<Draft>, others: [Draft], request: Request) {
+  var best = F64.infinity()
+  for draft in found {
+    if draft.fits(request) { best = min(best, draft.score(request)) }
+  }
+
+  found.append(others.filter(draft => draft.fits(request) and draft.score(request) < best))
+}
+
+// Runs the search once, and returns the drafts that hold all the words.
+fn whole_drafts(request: Request) -> List<Draft> {
   Request { words, frame, options, .. } = request
   targets = Targets.new(words, frame, options)
   outlook = Outlook.new(request, targets)
@@ -64,13 +95,7 @@ pub fn arrangements(request: Request) -> List<Arrangement> {
 
   prove heights.has_shortest(drafts_by_end[words.size], words.size, request)
 
-  drafts_by_end[words.size].map(draft => Arrangement {
-    lines: draft.line_list(),
-    height: draft.height,
-    gap: options.gap,
-    score: draft.cost
-      + scoring.unused_height_cost(min(draft.height + draft.slack, frame.height), frame, options),
-  })
+  drafts_by_end[words.size]
 }
 
 // Returns the drafts to go on with, of those that hold one more word than any so far.
