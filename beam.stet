@@ -37,16 +37,17 @@ pub fn choose(
     }
   }
 
-  candidates = all_candidates(request, targets, outlook, drafts_by_end)
-  hopeful = candidates.filter(each => each.estimate.is_finite())
-  var chosen = most_promising(request, drafts_by_end, hopeful)
+  var candidates = all_candidates(request, targets, outlook, drafts_by_end)
+  very_shortest = candidates.min_by(each => each.height)?.choice else return Set()
+  candidates.retain(each => each.estimate.is_finite())
+  var chosen = most_promising(request, drafts_by_end, candidates)
 
   // The shortest are kept however poor they look, since the promising ones may all turn out too
   // tall. So if `count` arrangements fit, that many are found.
-  chosen.extend(shortest(request.options.count, hopeful))
+  chosen.extend(shortest(request.options.count, candidates))
 
   // Even if none can fit, the very shortest is kept, to find the height that `too_tall` names.
-  chosen.extend(shortest(1, candidates))
+  chosen.add(very_shortest)
   chosen
 }
 
@@ -152,17 +153,10 @@ fn shortest(count: Count, take candidates: List<Candidate>) -> List<Choice> {
   }
 
   claim result.size == min(count, old candidates.size)
-  claim if result.size > 0 { is_shortest(result[0], old candidates) }
 
   var queue = Heap.of(candidates, is_shorter), chosen = List<Choice>()
   while chosen.size < count {
     invariant chosen.size <= count and chosen.size + queue.size == old candidates.size
-
-    invariant if chosen.is_empty() {
-      is_heap(queue.items(), is_shorter) and is_permutation(queue.items(), old candidates)
-    } else {
-      is_shortest(chosen[0], old candidates)
-    }
 
     next = queue.pop(is_shorter) else break
     chosen.push(next.choice)
@@ -193,12 +187,6 @@ spec fn Candidate.is_right(self, request: Request, drafts_by_end: [List<Draft>])
   @choice.is_allowed(request, drafts_by_end)
     and identical(@height, @choice.height(request, drafts_by_end))
     and @height >= 0.0
-}
-
-spec fn is_shortest(choice: Choice, candidates: [Candidate]) -> Bool {
-  any best in candidates {
-    best.choice == choice and every each in candidates { best.height <= each.height }
-  }
 }
 
 pub spec fn have_heights(drafts_by_end: [List<Draft>]) -> Bool {
