@@ -48,7 +48,7 @@ pub fn is_score_unchanged(
   before = headline.arrange(words, frame, options, phrases) catch _ { return true }
   after = headline.arrange(marked, frame, options, phrases) catch _ { return true }
   for one in before {
-    proof scores.ignore_new_lines(rules.breaks_of(one.lines), words, marked, frame, options)
+    proof scores.same_sums(rules.breaks_of(one.lines), words, marked, frame, options, options)
     for other in after {
       if one.breaks() == other.breaks() and one.score.bits() != other.score.bits() { return false }
     }

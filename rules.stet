@@ -113,6 +113,11 @@ pub spec fn are_alike(a: [Word], b: [Word]) -> Bool {
   }
 }
 
+// The two differ at most in their height weights.
+pub spec fn are_options_alike(a: Options, b: Options) -> Bool {
+  identical(b, Options { ..a, height_weight: b.height_weight })
+}
+
 // No word is set larger than its own limit.
 pub spec fn keeps_own_limits(lines: [Line], words: [Word]) -> Bool {
   every line in lines {

@@ -9,6 +9,7 @@ import ./formula
 import ./headline { Arrangement, Distance, Line }
 import ./outlook { Outlook }
 import ./proofs/blocks
+import ./proofs/height_weights
 import ./proofs/heights
 import ./proofs/scores
 import ./request { Request }
@@ -42,8 +43,11 @@ pub fn arrangements(request: Request) -> List<Arrangement> {
 
   var found = whole_drafts(request)
   for height_weight in safer_height_weights {
+    invariant are_sound(found, request.words.size, request) and are_different(found)
+    invariant found.size >= 1 and heights.has_shortest(found, request.words.size, request)
+
     if height_weight < request.options.height_weight {
-      add_better(edit found, whole_drafts(request.with_height_weight(height_weight)), request)
+      add_better(edit found, drafts_at(height_weight, request), request)
     }
   }
 
@@ -55,18 +59,70 @@ pub fn arrangements(request: Request) -> List<Arrangement> {
   })
 }
 
+// Returns the drafts that the request would get at another height weight.
+fn drafts_at(height_weight: Distance, request: Request) -> List<Draft> {
+  proved require rules.are_limits_usable(request.words, request.options)
+  proved require rules.are_new_lines_usable(request)
+  proved require rules.do_runs_fit(request, request.words.size)
+  proved require rules.is_between_phrases(request, request.words.size)
+  claim are_sound(result, request.words.size, request) and are_different(result)
+
+  other = request.with_height_weight(height_weight)
+  proof height_weights.same_runs(request, other)
+  found = whole_drafts(other)
+  prove every draft in found { draft.is_sound(request.words.size, request) } by {
+    height_weights.stays_sound(draft, other, request)
+  }
+
+  found
+}
+
 // Adds those of the others that fit, and beat all that were found to fit. So none is there twice.
 fn add_better(edit found: List<Draft>, others: [Draft], request: Request) {
+  spec end = request.words.size
+
+  proved require are_sound(found, end, request) and are_different(found)
+  proved require are_sound(others, end, request) and are_different(others)
+  claim are_sound(found, end, request) and are_different(found)
+  claim found.size >= old found.size and identical(found[..old found.size], old found)
+
   var best = F64.infinity()
-  for draft in found {
+  for at, draft in found {
+    invariant every i in 0..at {
+      if found[i].fits(request) { best <= found[i].score(request) }
+    }
+
+    invariant best >= 0.0
+
     if draft.fits(request) { best = min(best, draft.score(request)) }
   }
 
-  found.append(others.filter(draft => draft.fits(request) and draft.score(request) < best))
+  for at, draft in others {
+    invariant are_sound(found, end, request) and are_different(found)
+    invariant found.size >= old found.size and identical(found[..old found.size], old found)
+    invariant every i in old found.size..found.size {
+      any j in 0..at { identical(found[i], others[j]) }
+    }
+
+    if draft.fits(request) and draft.score(request) < best {
+      prove every kept in old found { kept.breaks() != draft.breaks() } by {
+        prove kept.is_scored(request) and draft.is_scored(request)
+      }
+
+      found.push(draft)
+    }
+  }
 }
 
 // Runs the search once, and returns the drafts that hold all the words.
 fn whole_drafts(request: Request) -> List<Draft> {
+  proved require rules.are_limits_usable(request.words, request.options)
+  proved require rules.are_new_lines_usable(request)
+  proved require rules.do_runs_fit(request, request.words.size)
+  proved require rules.is_between_phrases(request, request.words.size)
+  claim are_sound(result, request.words.size, request) and are_different(result)
+  claim result.size >= 1 and heights.has_shortest(result, request.words.size, request)
+
   Request { words, frame, options, .. } = request
   targets = Targets.new(words, frame, options)
   outlook = Outlook.new(request, targets)
