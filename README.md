@@ -136,7 +136,7 @@ Raising `height_weight` above the default never gives you a first choice that sc
 It's meant for short texts: at the default `height_weight`, 12 words take under a millisecond, 100 take about 25 ms, and 1,000 take 6 s and 90 MB. Widening adds about a fifth to the time of 100 words. A `count` above `breadth` broadens the search to match, but it only follows arrangements that fit or very nearly do. So a huge `count` is cheap if there are few of those, and runs out of memory if there are millions.
 
 ## What's proved
-The claims are on `arrange`, `breaks` and `word_lefts` in headline.stet, and in proved.stet. rules.stet and formula.stet define their terms, and proofs/ has the lemmas. They're about floating-point arithmetic as it runs, rounding included. None of them says that the chosen breaks are good ones, or that an important word comes out large.
+The claims are on `arrange`, `breaks` and `word_lefts` in headline.stet, and in proved.stet. rules.stet and formula.stet define their terms, and proofs/ has the lemmas. They're about floating-point arithmetic as it runs, rounding included. Apart from comparing height weights, none of them says that the chosen breaks are good ones, or that an important word comes out large.
 
 Of every arrangement that `arrange` returns:
 - Every word is there, once and in order. No line is empty, and no protected phrase is broken.
@@ -155,6 +155,7 @@ Of the list that it returns:
 - It has from 1 to `count` arrangements, and no two have the same `breaks()`.
 - The lowest score comes first, and the rest follow in order. No score is NaN or negative.
 - If two requests differ only in which words start a new line, arrangements with the same breaks have exactly the same score.
+- If a request succeeds at a `height_weight` of 2 or 20, it does at any higher one, and its first choice there scores no worse than the lower weight's first breaks would. That holds at any `breadth`.
 
 Some of those rules allow for rounding:
 - A line's width and alignment may be off by a part in 10^12 of the frame's width.

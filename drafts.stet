@@ -50,6 +50,8 @@ pub fn Draft.fits(self, request: Request) -> Bool { @height <= request.frame.hei
 
 // Returns the score of a draft that holds all the words.
 pub fn Draft.score(self, request: Request) -> F64 {
+  claim if 0.0 <= @height <= request.frame.height { result >= 0.0 }
+
   Request { frame, options, .. } = request
   @cost + scoring.unused_height_cost(min(@height + @slack, frame.height), frame, options)
 }

@@ -181,6 +181,19 @@ pub fn arrange(
     every each in result { formula.is_scored(each, asked) }
   }
 
+  // The first choice is the best that any search found. proved.stet shows what that's good for.
+  claim if succeeds {
+    search.is_considered(rules.breaks_of(result[0].lines), asked)
+  }
+
+  claim if succeeds {
+    every breaks: List<Int> {
+      if search.is_considered(breaks, asked) {
+        result[0].score <= formula.score(breaks, words, frame, options)
+      }
+    }
+  }
+
   // A text is set whenever there's a way to fit it, and a refusal says what's really in the way.
   claim succeeds
     == ((every phrase in phrases { phrase.end <= words.size }) and rules.can_fit(asked))
@@ -239,6 +252,13 @@ pub fn arrange(
 
   found.retain(each => each.height <= frame.height)
   found.sort_by(each => each.score)
+  prove every each in found { found[0].score <= each.score }
+  prove every breaks: List<Int> {
+    if search.is_considered(breaks, request) {
+      found[0].score <= formula.score(breaks, words, frame, options)
+    }
+  }
+
   found.truncate(options.count)
   prove rules.have_different_breaks(found)
   prove every each in found { each.score >= 0.0 }

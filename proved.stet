@@ -1,5 +1,6 @@
 // Rules about more than one call. Nothing calls these, and they're only here to be proved.
 
+import ./formula
 import ./headline { Frame, Line, Options, Phrase, Word }
 import ./proofs/scores
 import ./request { Request }
@@ -55,4 +56,25 @@ pub fn is_score_unchanged(
   }
 
   true
+}
+
+// At a height weight above 2 or 20, the first choice scores no worse than the first choice at that
+// lower weight would.
+pub fn is_no_worse_when_raised(
+  words: [Word],
+  frame: Frame,
+  lower: Options,
+  raised: Options,
+  phrases: [Phrase],
+) -> ProofOnly<Bool> {
+  proved require rules.are_options_alike(lower, raised)
+  require lower.height_weight == 2.0 or lower.height_weight == 20.0
+  require lower.height_weight < raised.height_weight
+  claim result
+
+  before = headline.arrange(words, frame, lower, phrases) catch _ { return proof_only(true) }
+  after = headline.arrange(words, frame, raised, phrases) catch _ { return proof_only(false) }
+  proof_only(
+    after[0].score <= formula.score(rules.breaks_of(before[0].lines), words, frame, raised)
+  )
 }

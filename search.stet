@@ -41,8 +41,31 @@ pub fn arrangements(request: Request) -> List<Arrangement> {
     }
   }
 
+  claim every each in result {
+    if each.height <= request.frame.height { is_considered(rules.breaks_of(each.lines), request) }
+  }
+
+  claim every breaks: List<Int> {
+    if is_considered(breaks, request) {
+      any each in result {
+        each.height <= request.frame.height
+          and each.score <= formula.score(breaks, request.words, request.frame, request.options)
+      }
+    }
+  }
+
   var found = whole_drafts(request)
-  for height_weight in safer_height_weights {
+  for done, height_weight in safer_height_weights {
+    invariant every draft in found {
+      if draft.fits(request) { is_considered(draft.breaks(), request) }
+    }
+
+    invariant every breaks: List<Int> {
+      if is_found(breaks, request) or is_found_at(safer_height_weights[..done], breaks, request) {
+        has_as_good(found, breaks, request)
+      }
+    }
+
     invariant are_sound(found, request.words.size, request) and are_different(found)
     invariant found.size >= 1 and heights.has_shortest(found, request.words.size, request)
 
@@ -66,6 +89,9 @@ fn drafts_at(height_weight: Distance, request: Request) -> List<Draft> {
   proved require rules.do_runs_fit(request, request.words.size)
   proved require rules.is_between_phrases(request, request.words.size)
   claim are_sound(result, request.words.size, request) and are_different(result)
+  claim every breaks: List<Int> {
+    is_found(breaks, request.with_height_weight(height_weight)) == has(result, breaks, request)
+  }
 
   other = request.with_height_weight(height_weight)
   proof height_weights.same_runs(request, other)
@@ -85,16 +111,25 @@ fn add_better(edit found: List<Draft>, others: [Draft], request: Request) {
   proved require are_sound(others, end, request) and are_different(others)
   claim are_sound(found, end, request) and are_different(found)
   claim found.size >= old found.size and identical(found[..old found.size], old found)
+  claim every i in old found.size..found.size {
+    any other in others { identical(found[i], other) }
+  }
 
-  var best = F64.infinity()
-  for at, draft in found {
-    invariant every i in 0..at {
-      if found[i].fits(request) { best <= found[i].score(request) }
+  claim every other in others {
+    if other.fits(request) {
+      any kept in found {
+        kept.fits(request) and kept.score(request) <= other.score(request)
+      }
     }
+  }
 
-    invariant best >= 0.0
+  best = found.filter(draft => draft.fits(request)).map(draft => draft.score(request)).min()
+  prove if best is some(least) {
+    any kept in found { kept.fits(request) and kept.score(request) == least }
+  }
 
-    if draft.fits(request) { best = min(best, draft.score(request)) }
+  prove every kept in found {
+    if kept.fits(request) { best is some(least) and least <= kept.score(request) }
   }
 
   for at, draft in others {
@@ -104,13 +139,26 @@ fn add_better(edit found: List<Draft>, others: [Draft], request: Request) {
       any j in 0..at { identical(found[i], others[j]) }
     }
 
-    if draft.fits(request) and draft.score(request) < best {
-      prove every kept in old found { kept.breaks() != draft.breaks() } by {
-        prove kept.is_scored(request) and draft.is_scored(request)
+    invariant every j in 0..at {
+      if others[j].fits(request) {
+        any kept in found {
+          kept.fits(request) and kept.score(request) <= others[j].score(request)
+        }
       }
-
-      found.push(draft)
     }
+
+    if not draft.fits(request) { continue }
+    if best is some(least) and least <= draft.score(request) {
+      prove any kept in found { kept.fits(request) and kept.score(request) == least }
+      continue
+    }
+
+    // A draft with the same breaks would have the same score.
+    prove every kept in old found { kept.breaks() != draft.breaks() } by {
+      prove kept.is_scored(request) and draft.is_scored(request)
+    }
+
+    found.push(draft)
   }
 }
 
@@ -260,6 +308,38 @@ fn extend(request: Request, targets: Targets, draft: Draft, start: Size, end: Si
   next = draft.followed_by(strip, targets.line_cost(strip, request.frame), request.options)
   proof scores.one_more_line(draft, next, strip, request)
   next
+}
+
+// One of the request's searches finds that these breaks fit.
+pub spec fn is_considered(breaks: [Int], request: Request) -> Bool {
+  is_found(breaks, request) or is_found_at(safer_height_weights, breaks, request)
+}
+
+spec fn is_found_at(height_weights: [Distance], breaks: [Int], request: Request) -> Bool {
+  any lower in height_weights {
+    lower < request.options.height_weight and is_found(breaks, request.with_height_weight(lower))
+  }
+}
+
+spec fn is_found(breaks: [Int], request: Request) -> Bool {
+  opaque
+
+  rules.are_limits_usable(request.words, request.options)
+    and rules.are_new_lines_usable(request)
+    and rules.do_runs_fit(request, request.words.size)
+    and rules.is_between_phrases(request, request.words.size)
+    and has(whole_drafts(request), breaks, request)
+}
+
+spec fn has(drafts: [Draft], breaks: [Int], request: Request) -> Bool {
+  any draft in drafts { draft.fits(request) and draft.breaks() == breaks }
+}
+
+spec fn has_as_good(drafts: [Draft], breaks: [Int], request: Request) -> Bool {
+  Request { words, frame, options, .. } = request
+  any draft in drafts {
+    draft.fits(request) and draft.score(request) <= formula.score(breaks, words, frame, options)
+  }
 }
 
 spec fn are_sound(drafts: [Draft], end: Int, request: Request) -> Bool {
