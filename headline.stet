@@ -39,6 +39,17 @@ pub data Word {
   starts_line: Bool = false,
 } where ascent + descent >= 1e-9
 
+// Makes a word from numbers that haven't been checked. Returns none if a Word can't have them, as
+// when it's blank.
+pub fn Word.from_measurements(width: F64, space: F64, ascent: F64, descent: F64) -> Word? {
+  Word {
+    width: try Positive.of(width),
+    space: try Distance.of(space),
+    ascent: try Offset.of(ascent),
+    descent: try Offset.of(descent),
+  }
+}
+
 // Keeps words[start..end] on one line. Phrases that share a word all end up on the same line.
 pub data Phrase { start: Size, end: Size } where start <= end
 

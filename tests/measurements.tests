@@ -1,0 +1,19 @@
+// Making a word from measurements that nothing has checked.
+
+import headline { Word }
+
+test "a blank word is turned down" {
+  (ascent, descent) = each((0.0, 0.0), (0.2, -0.3))
+  expect Word.from_measurements(0.35, 0.35, ascent, descent) is none
+}
+
+test "a dash is the same word however it's made" {
+  expect Word.from_measurements(0.35, 0.35, 0.36, -0.22)
+    == Word { width: 0.35, space: 0.35, ascent: 0.36, descent: -0.22 }
+}
+
+test "a width or a space that's out of range is turned down" {
+  width = each(0.0, 0.0 / 0.0, F64.infinity())
+  expect Word.from_measurements(width, 0.35, 0.73, 0.0) is none
+  expect Word.from_measurements(0.35, -1.0, 0.73, 0.0) is none
+}
