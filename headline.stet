@@ -42,6 +42,20 @@ pub data Word {
 // Makes a word from numbers that haven't been checked. Returns none if a Word can't have them, as
 // when it's blank.
 pub fn Word.from_measurements(width: F64, space: F64, ascent: F64, descent: F64) -> Word? {
+  claim never panics
+
+  // It accepts all that any Word can have, and changes nothing.
+  claim every word: Word {
+    if rules.has_measurements(word, width, space, ascent, descent) { result is not none }
+  }
+
+  claim if result is some(word) {
+    rules.has_measurements(word, width, space, ascent, descent)
+      and word.weight == 1.0
+      and word.max_scale is none
+      and not word.starts_line
+  }
+
   Word {
     width: try Positive.of(width),
     space: try Distance.of(space),

@@ -4,6 +4,16 @@
 import ./headline { Arrangement, Frame, Line, Options, Phrase, Positive, Word }
 import ./request { Request }
 
+pub spec fn has_measurements(
+  word: Word,
+  width: F64,
+  space: F64,
+  ascent: F64,
+  descent: F64,
+) -> Bool {
+  word.width == width and word.space == space and word.ascent == ascent and word.descent == descent
+}
+
 // The width of words[start..end] at scale 1, with the spaces between them.
 pub spec fn natural_width(words: [Word], start: Int, end: Int) -> F64 {
   // A word is too small to change a sum as large as 1e30.
