@@ -18,6 +18,7 @@
 12. Asking for a new line never changes the score of an arrangement that already breaks there.
 13. On real headlines, giving a word more weight spoils at most one first choice in a hundred. README.md says what spoiled means.
 14. Raising the height weight above the default never gives me a first choice that scores worse than the default's would at my height weight, to within rounding. Above 20, the same goes for the first choice at 20.
+15. Making a word from unchecked measurements with `Word.from_measurements` never stops my program.
 
 ## Other rules
 - At weights 2 and 3, a word is larger than all the others at least nine tenths as often as it would be if ideal sizes had no lower limit.

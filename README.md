@@ -111,6 +111,8 @@ A word with `starts_line: true` is always the first on its line. Others may foll
 
 Numbers have ranged types, such as `Positive` (1e-9 to 1e9), and making a `Word`, a `Phrase`, a `Frame` or `Options` that breaks its rule panics. So check a number from outside first, as in `headline.Positive.of(width)`, which returns none if it's out of range. Four rules are about more than one number: a word's `ascent + descent` is at least 1e-9, so it can't be blank; a phrase's `start` is at most its `end`; `min_scale` is at most the block's `max_scale`; and `gap` is at most `max_gap`.
 
+If the text comes from outside, make each word with `Word.from_measurements(width, space, ascent, descent)`. It returns none where making the `Word` would panic, as for a lone no-break space, which has no ink. You can then give it a weight or the other fields, as in `Word { ..word, weight: 3.0 }`.
+
 ## What comes out
 An `Arrangement` has its `lines`, its `height` from the first line's top to the last one's bottom, the `gap` that it uses, a `score` and `breaks()`. With fewer than two lines, that's the ordinary gap. A `Line` has its range of words, `scale`, `left`, `width`, `top`, `baseline`, `bottom` and `is_limited`, and `word_lefts(words)` gives each word's x, with `left` included. The frame's top left corner is (0, 0), and y grows downward. Placing changes no break, scale, mark, score or order.
 
@@ -136,7 +138,7 @@ Raising `height_weight` above the default never gives you a first choice that sc
 It's meant for short texts: at the default `height_weight`, 12 words take under a millisecond, 100 take about 25 ms, and 1,000 take 6 s and 90 MB. Widening adds about a fifth to the time of 100 words. A `count` above `breadth` broadens the search to match, but it only follows arrangements that fit or very nearly do. So a huge `count` is cheap if there are few of those, and runs out of memory if there are millions.
 
 ## What's proved
-The claims are on `arrange`, `breaks` and `word_lefts` in headline.stet, and in proved.stet. rules.stet and formula.stet define their terms, and proofs/ has the lemmas. They're about floating-point arithmetic as it runs, rounding included. Apart from comparing height weights, none of them says that the chosen breaks are good ones, or that an important word comes out large.
+The claims are on `arrange`, `from_measurements`, `breaks` and `word_lefts` in headline.stet, and in proved.stet. rules.stet and formula.stet define their terms, and proofs/ has the lemmas. They're about floating-point arithmetic as it runs, rounding included. Apart from comparing height weights, none of them says that the chosen breaks are good ones, or that an important word comes out large.
 
 Of every arrangement that `arrange` returns:
 - Every word is there, once and in order. No line is empty, and no protected phrase is broken.
@@ -171,6 +173,8 @@ Of its refusals, at any `breadth` and for a text of any length:
 - `too_tall` names the least height that would do. The text is set in any frame of that width that's at least that high, and in none that's lower.
 
 `arrange` always ends. Unless memory runs out, it can only panic if a logarithm in a score isn't finite. The prover can't follow `ln`, so **that's checked on every call**, and the proof that no score is NaN relies on the check. That the check never fails is only tested, at the corners of the numbers' ranges and on generated numbers.
+
+`Word.from_measurements` never panics. It accepts exactly the measurements that a `Word` can have, and returns a word with those and no weight, limit or new line.
 
 Two mistakes of a caller's also panic: making a `Word`, `Phrase`, `Frame` or `Options` that breaks its rule, and giving `word_lefts` too few words.
 

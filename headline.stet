@@ -56,6 +56,7 @@ pub fn Word.from_measurements(width: F64, space: F64, ascent: F64, descent: F64)
       and not word.starts_line
   }
 
+  if ascent + descent < 1e-9 { return none }
   Word {
     width: try Positive.of(width),
     space: try Distance.of(space),
