@@ -29,6 +29,18 @@ test "a word that the font can't set is named" {
   expect read_wording("a **") fails Unreadable { word: "**" }
 }
 
+test "a star between two letters or digits is refused" {
+  word = each("M*A*S*H", "2**3", "/f*ck*", "Great@9*2")
+  expect read_wording("See {word}") fails Unreadable { word: named } and named == word
+}
+
+test "a star anywhere else adds weight" {
+  text = read_wording("hungry**, *Love* Great**@92.5 New*~*York")
+  expect text.texts == ["HUNGRY,", "LOVE", "GREAT", "NEW", "YORK"]
+  expect text.words.map(word => F64(word.weight)) == [3.0, 3.0, 3.0, 2.0, 2.0]
+  expect text.words[2].max_scale == 92.5
+}
+
 test "each poster draws every word" {
   text = read_wording("Rock &* roll")
   frame = Frame { width: 400.0, height: 900.0 }
