@@ -41,6 +41,31 @@ test "a star anywhere else adds weight" {
   expect text.words[2].max_scale == 92.5
 }
 
+// Returns the runs of letters and digits.
+fn runs(text: Str) -> List<Text> {
+  text.upper_ascii()
+    .split_in(ascii_set("*-'."))
+    .filter(run => not run.is_empty())
+    .map(run => "{run}")
+}
+
+// This tries every word of up to five of these characters.
+test "a word is set unless dropping its stars would join two runs of letters or digits" {
+  var words: List<Text> = [""]
+  for _ in 0..5 {
+    words = words.flat_map(word => ["a", "Z", "7", "*", "-", "'"].map(next => "{word}{next}"))
+    for word in words {
+      drawn = word.replace("*", "").upper_ascii()
+      if drawn.is_empty() or runs(drawn) != runs(word) {
+        expect read_wording(word) fails Unreadable { word: named } and named == word
+      } else {
+        text = read_wording(word)
+        expect text.texts == [drawn] and text.words[0].weight == F64(1 + word.count("*"))
+      }
+    }
+  }
+}
+
 test "each poster draws every word" {
   text = read_wording("Rock &* roll")
   frame = Frame { width: 400.0, height: 900.0 }
