@@ -32,6 +32,7 @@
 - A phrase's first word may start a new line, and so may the word after its last.
 - Starting a new line doesn't change any word's ideal size. So the space before such a word still counts toward those sizes, though it's never drawn.
 - In the demo, the slash has to be a word's very first character, so `*/Stephen` and `//Stephen` are refused, and so is a slash by itself.
+- In the demo, a star between two digits of a size is refused as it is in the word itself, so `Great@9*2` is.
 - If several things are wrong, the order is `phrase_past_end`, `limit_too_small`, `break_in_phrase`, `too_wide` and `too_tall`.
 - Where rounding would take a widened or placed block past the frame's bottom, it stops a hair short instead. A block that widening takes to the frame's height starts at 0 wherever it's placed, and pays nothing in its score for that hair.
 - The same request always gets the same answer, but arrangements with equal scores come in no promised order.

@@ -85,7 +85,7 @@ MOBY DICK
 BY HERMAN MELVILLE
 ```
 
-For a picture, build the demo. It draws the three best posters for a text, with gaps of 10 to 40 and centered both ways. Each `*` adds weight to a word, an `@60` after it limits its font size to 60, a `/` at its front starts a new line, and a `~` keeps two words together.
+For a picture, build the demo. It draws the three best posters for a text, with gaps of 10 to 40 and centered both ways. Each `*` adds weight to a word, an `@60` after it limits its font size to 60, a `/` at its front starts a new line, and a `~` keeps two words together. A word with a `*` between two letters or digits, such as `M*A*S*H`, is refused, since the font has no star.
 
     stet build demo/main.stet -o tmp/demo
     tmp/demo 'We all love** New~York in the spring' --height 400 > tmp/posters.svg

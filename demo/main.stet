@@ -31,11 +31,27 @@ BadLimit is Shown {
 
 fn read_size(digits: Str) -> Positive? { Positive.of(try digits.to_float()) }
 
+fn is_letter_or_digit(byte: u8) -> Bool { byte.is_letter() or byte.is_digit() }
+
+// A star between two letters or digits is part of the word, as in M*A*S*H, and the font has none.
+fn has_inner_star(word: Str) -> Bool {
+  pieces = word.split('*').filter(piece => not piece.is_empty())
+  for at in 1..pieces.size {
+    before = pieces[at - 1]
+    if is_letter_or_digit(before[before.size - 1]) and is_letter_or_digit(pieces[at][0]) {
+      return true
+    }
+  }
+
+  false
+}
+
 fn read_wording(marked: Str) -> Wording {
   var text = Wording {}
   for group in marked.words() {
     start = text.words.size
     for word in group.split('~') {
+      if has_inner_star(word) { fail Unreadable { word } }
       plain = word.trim_prefix("/").replace("*", "").upper_ascii()
       (letters, limit) = plain.cut('@')
       weight = F64(1 + word.count("*"))
