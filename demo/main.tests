@@ -125,6 +125,13 @@ test "a slash that's anywhere else is refused" {
   expect read_wording("Open {word}") fails Unreadable { word: named } and named == word
 }
 
+fn refusal(marked: Str) -> Text {
+  _ = best_lines(marked, 560.0) catch e { return "{e}" }
+  panic("the text was set")
+}
+
 test "a slash after a tilde is refused, since it would break the phrase" {
-  expect best_lines("In New~/York", 560.0) fails :break_in_phrase(2)
+  (marked, word) =
+    each(("In New~/York", "/York"), ("I love New~/York", "/York"), ("A /B~/C~/D", "/C"))
+  expect refusal(marked) == "\"{word}\" starts a new line, but it's inside a phrase"
 }
