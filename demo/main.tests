@@ -135,3 +135,20 @@ test "a slash after a tilde is refused, since it would break the phrase" {
     each(("In New~/York", "/York"), ("I love New~/York", "/York"), ("A /B~/C~/D", "/C"))
   expect refusal(marked) == "\"{word}\" starts a new line, but it's inside a phrase"
 }
+
+type Fault = new_line | glyph | star | limit
+
+test "whatever is wrong with a word, wherever it is, it's quoted as it was typed" (
+  is_tied: [Bool],
+  fault: Fault,
+) {
+  word = match fault {
+    :new_line => "/yoRk*@60"
+    :glyph => "caFé*@60"
+    :star => "yo*Rk@60"
+    :limit => "yoRk*@0"
+  }
+
+  before = is_tied.first_items(6).map(tie => if tie { "~so*" } else { "  /so" }).join("")
+  expect refusal("Oh{before}~{word} and~/after").contains("\"{word}\"")
+}
