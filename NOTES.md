@@ -1,7 +1,7 @@
 # Notes
 
 ## Open questions about the spec
-- What if a word that starts a new line is inside a protected phrase, after its first word? The ticket doesn't say. No arrangement can keep both rule 3 and rule 11, and no height would help, so the request is refused with `break_in_phrase`, which names the first such word. In the demo, that's `New~/York`. Should one of the two give way instead?
+None.
 
 ## Rules that must always hold
 1. Every line fills the frame's width, unless its size limit stops it, and then it's marked. No line sticks out.
@@ -29,7 +29,7 @@
 - The space after a line's last word doesn't count toward its width, and the space after the text's last word changes nothing at all. A word's width is taken as given, so its side bearings do.
 - A word has to have some width and some height, but its ascent or its descent may be negative.
 - A word's own limit may equal `min_scale`, and may be above the block's `max_scale`, where it changes nothing. It doesn't change any word's ideal size.
-- A phrase's first word may start a new line, and so may the word after its last.
+- A phrase's first word may start a new line, and so may the word after its last. A new line anywhere else in a phrase is refused, and neither gives way. The demo then quotes the first such word as it was typed.
 - Starting a new line doesn't change any word's ideal size. So the space before such a word still counts toward those sizes, though it's never drawn.
 - In the demo, the slash has to be a word's very first character, so `*/Stephen` and `//Stephen` are refused, and so is a slash by itself.
 - In the demo, a star between two digits of a size is refused as it is in the word itself, so `Great@9*2` is.

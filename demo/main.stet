@@ -15,9 +15,17 @@ data Command {
 
 Command is cli.Cli { text as "TEXT", height as "--height" }
 
-type Wording { texts: List<Text> = [], words: List<Word> = [], phrases: List<Phrase> = [] }
+type Wording {
+  // Each word as it was typed, with its marks, and as it's drawn.
+  typed: List<Text> = [],
+  texts: List<Text> = [],
+  words: List<Word> = [],
+  phrases: List<Phrase> = [],
+}
+
 type Unreadable { word: Text }
 type BadLimit { word: Text }
+type BreakInPhrase { word: Text }
 
 Unreadable is Shown {
   fn text(self) -> Text { "the demo's font can't set \"{@word}\"" }
@@ -27,6 +35,10 @@ BadLimit is Shown {
   fn text(self) -> Text {
     "the @ in \"{@word}\" has to be followed by a font size from 1e-9 to 1e9"
   }
+}
+
+BreakInPhrase is Shown {
+  fn text(self) -> Text { "\"{@word}\" starts a new line, but it's inside a phrase" }
 }
 
 fn read_size(digits: Str) -> Positive? { Positive.of(try digits.to_float()) }
@@ -63,6 +75,7 @@ fn read_wording(marked: Str) -> Wording {
 
       text.words.push(measured)
       text.texts.push(letters)
+      text.typed.push(word)
     }
 
     text.phrases.push(Phrase { start, end: text.words.size })
@@ -81,7 +94,9 @@ fn arrange(text: Wording, frame: Frame) -> List<Arrangement> {
     alignment: :center,
   }
 
-  headline.arrange(text.words, frame, options, text.phrases)
+  headline.arrange(text.words, frame, options, text.phrases) catch :break_in_phrase(at) {
+    fail BreakInPhrase { word: text.typed[at] }
+  }
 }
 
 // Draws each word by itself at its measured width, so the block is solid even in a fallback font.
