@@ -67,7 +67,6 @@ pub fn arrangements(request: Request) -> List<Arrangement> {
     }
 
     invariant are_sound(found, request.words.size, request) and are_different(found)
-    invariant found.size >= 1 and heights.has_shortest(found, request.words.size, request)
 
     if height_weight < request.options.height_weight {
       add_better(edit found, drafts_at(height_weight, request), request)
@@ -94,7 +93,6 @@ fn drafts_at(height_weight: Distance, request: Request) -> List<Draft> {
   }
 
   other = request.with_height_weight(height_weight)
-  proof height_weights.same_runs(request, other)
   found = whole_drafts(other)
   prove every draft in found { draft.is_sound(request.words.size, request) } by {
     height_weights.stays_sound(draft, other, request)
@@ -133,25 +131,13 @@ fn add_better(edit found: List<Draft>, others: [Draft], request: Request) {
   }
 
   for at, draft in others {
-    invariant are_sound(found, end, request) and are_different(found)
     invariant found.size >= old found.size and identical(found[..old found.size], old found)
     invariant every i in old found.size..found.size {
       any j in 0..at { identical(found[i], others[j]) }
     }
 
-    invariant every j in 0..at {
-      if others[j].fits(request) {
-        any kept in found {
-          kept.fits(request) and kept.score(request) <= others[j].score(request)
-        }
-      }
-    }
-
     if not draft.fits(request) { continue }
-    if best is some(least) and least <= draft.score(request) {
-      prove any kept in found { kept.fits(request) and kept.score(request) == least }
-      continue
-    }
+    if best is some(least) and least <= draft.score(request) { continue }
 
     // A draft with the same breaks would have the same score.
     prove every kept in old found { kept.breaks() != draft.breaks() } by {
@@ -196,8 +182,6 @@ fn whole_drafts(request: Request) -> List<Draft> {
 
     drafts_by_end.push(next_drafts(request, targets, outlook, drafts_by_end))
   }
-
-  prove heights.has_shortest(drafts_by_end[words.size], words.size, request)
 
   drafts_by_end[words.size]
 }

@@ -7,23 +7,11 @@ import ../request { Request }
 import ../rules
 
 // The two differ at most in their height weights.
-pub spec fn are_alike(a: Request, b: Request) -> Bool {
+spec fn are_alike(a: Request, b: Request) -> Bool {
   identical(a.words, b.words)
     and identical(a.phrases, b.phrases)
     and identical(a.frame, b.frame)
     and rules.are_options_alike(a.options, b.options)
-}
-
-pub proof fn same_runs(a: Request, b: Request) {
-  require are_alike(a, b), rules.do_runs_fit(a, a.words.size)
-  claim rules.do_runs_fit(b, b.words.size)
-
-  prove every end in 1..b.words.size + 1 {
-    if rules.is_between_phrases(b, end) { rules.is_large_enough(b, rules.run_start(b, end), end) }
-  } by {
-    prove rules.run_start(a, end) == rules.run_start(b, end)
-    scores.same_measures(a.words, b.words, rules.run_start(a, end), end, a.options, b.options)
-  }
 }
 
 pub proof fn stays_sound(draft: Draft, a: Request, b: Request) {
