@@ -131,9 +131,9 @@ Ideally the words' scales would be in proportion to their weights, and just cove
 
 On real headlines, giving a word more weight spoils at most one first choice in a hundred. A first choice is spoiled if, compared with no weight, the word is smaller, it's no larger relative to the largest other word, and the block is shorter. That's tested on 40 headlines in four frames, with each word in turn at weights 2, 3, 4, 10, 20, 100 and a billion.
 
-At the default breadth, a text of up to 10 words gets the arrangements with the best scores of all that fit. A longer one may not. In trials on random texts of up to 50 words, a much broader search never found a better first choice at the default `height_weight`. At a `height_weight` of 20, it did for a few texts of 35 or 50 words and a third of those of 100, and at 1,000 it did for most texts of 35 words or more. So raise `breadth` along with it. Texts with a `max_gap` did about as well, or better. With both a `max_gap` and new lines, about one text of 50 words in a hundred missed its best first choice at the default `height_weight`, by up to an eighth of its score, and none of 35 words or fewer did.
+At the default breadth, a text of up to 10 words gets the arrangements with the best scores of all that fit. A longer one may not. In trials on random texts of up to 50 words, a much broader search never found a better first choice at the default `height_weight`. At a `height_weight` of 20, it did for about one text of 50 words in twenty, and one of 100 words in six. At 1,000, it did for about one of 50 words in ten, and nearly half of those of 100. So raise `breadth` along with it. Texts with a `max_gap` did about as well, or better. With both a `max_gap` and new lines, about one text of 50 words in a hundred missed its best first choice at the default `height_weight`, by up to an eighth of its score, and none of 35 words or fewer did.
 
-Raising `height_weight` above the default never gives you a first choice that scores worse than the default's first choice would at your `height_weight`. Above 20, the same goes for the first choice at 20. The search is run at those weights too, so it takes about twice as long above 2, and up to three times above 20. The later choices have no such promise.
+Raising `height_weight` above the default never gives you a first choice that scores worse than the default's first choice would at your `height_weight`, to within rounding. Above 20, the same goes for the first choice at 20. The search is run at those weights too, so it takes about twice as long above 2, and nearly three times as long above 20. The later choices have no such promise.
 
 It's meant for short texts: at the default `height_weight`, 12 words take under a millisecond, 100 take about 25 ms, and 1,000 take 6 s and 90 MB. Widening adds about a fifth to the time of 100 words. A `count` above `breadth` broadens the search to match, but it only follows arrangements that fit or very nearly do. So a huge `count` is cheap if there are few of those, and runs out of memory if there are millions.
 
@@ -174,7 +174,7 @@ Of its refusals, at any `breadth` and for a text of any length:
 
 `arrange` always ends. Unless memory runs out, it can only panic if a logarithm in a score isn't finite. The prover can't follow `ln`, so **that's checked on every call**, and the proof that no score is NaN relies on the check. That the check never fails is only tested, at the corners of the numbers' ranges and on generated numbers.
 
-`Word.from_measurements` never panics. It accepts exactly the measurements that a `Word` can have, and returns a word with those and no weight, limit or new line.
+`Word.from_measurements` never panics. It accepts exactly the measurements that a `Word` can have, and returns a word with just those, a weight of 1, and no limit or new line.
 
 Two mistakes of a caller's also panic: making a `Word`, `Phrase`, `Frame` or `Options` that breaks its rule, and giving `word_lefts` too few words.
 
