@@ -1,24 +1,17 @@
 # Notes
 
-## Open questions about the spec
-None.
-
 ## Rules that must always hold
-1. Every line fills the frame's width, unless its size limit stops it, and then it's marked. No line sticks out.
+1. Every line fills the frame's width, unless it's at its size limit, and then it's marked as limited. No line sticks out, and no word is ever set larger than its own limit.
 2. All my words are there, once each and in order.
 3. A phrase that I protect is never broken.
-4. No arrangement is taller than the frame. The words themselves stay inside it, and one line's words don't overlap another's.
+4. No arrangement is taller than the frame. However it's widened and placed, no line's top or bottom is outside the frame, even by rounding. The words themselves stay inside it, and one line's words don't overlap another's.
 5. No two arrangements have the same breaks, every score is a number, and the better one comes first.
 6. I'm only told that my text doesn't fit if there's no way to fit it, and what I'm told is true.
-7. Any request that I can make gets an answer or a refusal, and never a panic.
-8. No word is ever set larger than its own limit, and a line only falls short of the width if it's at its limit and marked.
-9. An arrangement's gaps are equal, and between my gap and my largest gap. If it has two lines or more and they're below the largest gap that I gave, it reaches the frame's height, to within a part in a billion.
-10. However a block is widened and placed, no line's top or bottom is outside the frame, even by rounding. Its words stay inside and apart, as in rule 4.
-11. In every arrangement that I get, a word that I said starts a new line is the first on its line.
-12. Asking for a new line never changes the score of an arrangement that already breaks there.
-13. On real headlines, giving a word more weight spoils at most one first choice in a hundred. README.md says what spoiled means.
-14. Raising the height weight above the default never gives me a first choice that scores worse than the default's would at my height weight, to within rounding. Above 20, the same goes for the first choice at 20.
-15. Making a word from unchecked measurements with `Word.from_measurements` never stops my program.
+7. Any request that I can make gets an answer or a refusal, and never a panic. Nor does making a word from unchecked measurements with `Word.from_measurements` ever stop my program.
+8. An arrangement's gaps are equal, and between my gap and my largest gap. If it has two lines or more and they're below the largest gap that I gave, it reaches the frame's height, to within a part in a billion.
+9. In every arrangement that I get, a word that I said starts a new line is the first on its line. Asking for that never changes the score of an arrangement that already breaks there.
+10. On real headlines, giving a word more weight spoils at most one first choice in a hundred. README.md says what spoiled means.
+11. Raising the height weight above the default never gives me a first choice that scores worse than the default's would at my height weight, to within rounding. Above 20, the same goes for the first choice at 20.
 
 ## Other rules
 - At weights 2 and 3, a word is larger than all the others at least nine tenths as often as it would be if ideal sizes had no lower limit.
