@@ -66,11 +66,27 @@ test "a word is set unless dropping its stars would join two runs of letters or 
   }
 }
 
+fn picture(marked: Str, height: Positive) -> Text {
+  text = read_wording(marked)
+  frame = Frame { width: 400.0, height }
+  draw_posters(text, arrange(text, frame), frame).text()
+}
+
 test "each poster draws every word" {
-  text = read_wording("Rock &* roll")
-  frame = Frame { width: 400.0, height: 900.0 }
-  svg = draw_posters(text, arrange(text, frame), frame).text()
+  svg = picture("Rock &* roll", 900.0)
   expect ["<rect", ">ROCK<", ">&amp;<", ">ROLL<"].all(part => svg.count(part) == 3)
+}
+
+test "a lone letter is one poster at the largest size, and is refused if that's too tall" {
+  svg = picture("I", 560.0)
+  expect svg.count("<rect") == 1 and svg.count("<text") == 1 and svg.contains(">I<")
+  expect svg.contains("<text x=\"151.63\" y=\"374.77\"") and svg.contains("font-size=\"260.00\"")
+  expect refusal("I", 100.0) == "the text needs a frame that's at least 189.541015625 high"
+}
+
+test "an empty text is one poster with no words on it" {
+  svg = picture("", 560.0)
+  expect svg.count("<rect") == 1 and svg.count("<text") == 0
 }
 
 test "an @ gives a word its own limit" {
@@ -125,8 +141,8 @@ test "a slash that's anywhere else is refused" {
   expect read_wording("Open {word}") fails Unreadable { word: named } and named == word
 }
 
-fn refusal(marked: Str) -> Text {
-  _ = best_lines(marked, 560.0) catch e { return "{e}" }
+fn refusal(marked: Str, height: Positive = 560.0) -> Text {
+  _ = best_lines(marked, height) catch e { return "{e}" }
   panic("the text was set")
 }
 

@@ -54,6 +54,19 @@ test "a greater height weight gives up emphasis for a fuller frame" {
   expect best(text, frame, Options { height_weight: 100.0 }) == "WORK* / HARD* / PLAY / NICE"
 }
 
+// At 1,000 the search runs three times, and each run finds all four.
+test "a height weight reorders a short text's arrangements, and each is there once" {
+  words = measured("AA BBB CCCC")
+  frame = Frame { width: 120.0, height: 170.0 }
+  at_0 = headline.arrange(words, frame, Options { gap: 5.0, height_weight: 0.0 })
+  expect at_0.map(each => "{broken("A B C", each)}: {each.score.to_fixed(3)}")
+    == ["A / B / C: 0.180", "A B / C: 0.384", "A / B C: 0.828", "A B C: 1.770"]
+
+  at_1000 = headline.arrange(words, frame, Options { gap: 5.0, height_weight: 1000.0 })
+  expect at_1000.map(each => "{broken("A B C", each)}: {each.score.to_fixed(2)}")
+    == ["A / B / C: 176.65", "A / B C: 530.24", "A B / C: 676.85", "A B C: 937.60"]
+}
+
 test "the space after the last word doesn't change which arrangement is best" {
   text = "WE ALL LOVE** NEW YORK"
   var words = measured(text)
@@ -131,6 +144,33 @@ test "a phrase of one word or none changes nothing" {
 
 test "a phrase that runs past the last word is refused" {
   expect all_with([Phrase { start: 3, end: 5 }]) fails :phrase_past_end(Phrase { start: 3, end: 5 })
+}
+
+test "an empty phrase may be at the end of the text, but not past it" {
+  words = measured("AA BBB CCCC")
+  frame = Frame { width: 120.0, height: 170.0 }
+  options = Options { gap: 5.0 }
+  expect headline.arrange(words, frame, options, [Phrase { start: 3, end: 3 }])
+    == headline.arrange(words, frame, options)
+
+  past = Phrase { start: 4, end: 4 }
+  expect headline.arrange(words, frame, options, [past]) fails :phrase_past_end(named)
+    and named == past
+}
+
+test "phrases that share a word are too wide together, though either would fit alone" {
+  words = measured("AA BBB CCCC")
+  frame = Frame { width: 120.0, height: 170.0 }
+  phrases = [Phrase { start: 0, end: 2 }, Phrase { start: 1, end: 3 }]
+  at_11 = Options { gap: 5.0, min_scale: 11.0 }
+  expect headline.arrange(words, frame, at_11, phrases) fails :too_wide(Phrase { start: 0, end: 3 })
+  for phrase in phrases {
+    expect not headline.arrange(words, frame, at_11, [phrase]).is_empty()
+  }
+
+  at_10 = Options { gap: 5.0, min_scale: 10.0 }
+  [only] = headline.arrange(words, frame, at_10, phrases) else panic("not just one")
+  expect only.lines.map(line => line.scale.to_fixed(3)) == ["10.909"]
 }
 
 test "a line that reaches max_scale stops there, and is marked" {

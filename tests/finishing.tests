@@ -119,6 +119,17 @@ test "a block that's still short goes at the top, middle or bottom" {
   }
 }
 
+test "a single line has no gap to widen, and is placed like any block" {
+  (placement, top, baseline) =
+    each((Placement.middle, "14.545", "25.455"), (Placement.bottom, "29.091", "40.000"))
+  options = Options { gap: 5.0, max_gap: 30.0, placement }
+  [only] = headline.arrange(measured(abc), frame_of(40.0), options) else panic("not just one")
+  [line] = only.lines else panic("not one line")
+  expect line.scale.to_fixed(3) == "10.909" and only.height.to_fixed(3) == "10.909"
+  expect only.gap == 5.0 and only.score.to_fixed(3) == "1.810"
+  expect line.top.to_fixed(3) == top and line.baseline.to_fixed(3) == baseline
+}
+
 test "a marked line can be centered, and its words move with it" {
   options = Options { gap: 5.0, max_scale: 35.0, alignment: :center }
   words = limited(abc, [15.0])

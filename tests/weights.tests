@@ -22,6 +22,13 @@ test "a very heavy word stays large, in a full frame" {
   expect scales(first) == ["137.9", "115.9"] and first.height.to_fixed(1) == "195.3"
 }
 
+test "a very heavy word's own line scores well ahead of the single line" {
+  (weight, apart, together) = each((10.0, "0.465", "2.578"), (1e9, "0.417", "2.800"))
+  found = ranked(capitals([(2.9, weight), (1.1, 1.0), (2.0, 1.0)]), 200.0)
+  expect found.map(each => "{broken("LOVE IS ALL", each)}: {each.score.to_fixed(3)}")
+    == ["LOVE / IS ALL: {apart}", "LOVE IS ALL: {together}"]
+}
+
 test "a very light word doesn't empty the frame" {
   first = ranked(capitals([(2.2, each(1.0, 0.01)), (3.7, 1.0), (4.5, 1.0)]), 200.0)[0]
   expect broken("THE GREAT GATSBY", first) == "THE GREAT / GATSBY"
