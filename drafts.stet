@@ -89,6 +89,18 @@ pub spec fn Draft.is_scored(self, request: Request) -> Bool {
     and identical(@cost, formula.cost(@breaks(), words, frame, options))
 }
 
+// Each draft holds the first `end` words by the rules, and has the score that its breaks give it.
+pub spec fn are_sound(drafts: [Draft], end: Int, request: Request) -> Bool {
+  every draft in drafts { draft.is_sound(end, request) }
+}
+
+// No two have the same breaks.
+pub spec fn are_different(drafts: [Draft]) -> Bool {
+  every i in 0..drafts.size {
+    every j in 0..i { drafts[i].breaks() != drafts[j].breaks() }
+  }
+}
+
 spec fn sequence(lines: Lines) -> [Line] {
   :more(above, last) = lines else return []
   sequence(above) + [last]

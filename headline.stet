@@ -11,9 +11,9 @@ import ./proofs/ink
 import ./proofs/new_lines
 import ./proofs/widths
 import ./request { Request }
+import ./reruns
 import ./rules
 import ./scoring
-import ./search
 
 // These ranges keep out NaN and infinity, and numbers that would overflow when they're multiplied.
 pub type Positive = F64 where 1e-9 <= it <= 1e9
@@ -209,12 +209,12 @@ pub fn arrange(
 
   // The first choice is the best that any search found. proved.stet shows what that's good for.
   claim if succeeds {
-    search.is_considered(rules.breaks_of(result[0].lines), asked)
+    reruns.is_found_by_any_run(rules.breaks_of(result[0].lines), asked)
   }
 
   claim if succeeds {
     every breaks: List<Int> {
-      if search.is_considered(breaks, asked) {
+      if reruns.is_found_by_any_run(breaks, asked) {
         result[0].score <= formula.score(breaks, words, frame, options)
       }
     }
@@ -272,7 +272,7 @@ pub fn arrange(
     fail :too_wide(run)
   }
 
-  var found = search.arrangements(request)
+  var found = reruns.arrangements(request)
   shortest = found.min_by(each => each.height)?.height else panic("no run is too wide")
   if shortest > frame.height { fail Problem.too_tall(shortest) }
 
@@ -280,7 +280,7 @@ pub fn arrange(
   found.sort_by(each => each.score)
   prove every each in found { found[0].score <= each.score }
   prove every breaks: List<Int> {
-    if search.is_considered(breaks, request) {
+    if reruns.is_found_by_any_run(breaks, request) {
       found[0].score <= formula.score(breaks, words, frame, options)
     }
   }

@@ -4,156 +4,27 @@
 // the same word, it only goes on with some.
 
 import ./beam { Choice }
-import ./drafts { Draft }
-import ./formula
-import ./headline { Arrangement, Distance, Line }
+import ./drafts { Draft, are_different, are_sound }
 import ./outlook { Outlook }
 import ./proofs/blocks
-import ./proofs/height_weights
 import ./proofs/heights
 import ./proofs/scores
 import ./request { Request }
 import ./rules
 import ./scoring { Targets }
 
-// The outlook rounds heights, and the height weight multiplies that error, so a high one can lead
-// the search far astray. It's then run at these too, which are the default and the README's advice.
-const safer_height_weights: List<Distance> = [2.0, 20.0]
-
-// Returns arrangements of all the words, in no order, stacked down from 0 with the ordinary gap.
-// Some may be taller than the frame.
-pub fn arrangements(request: Request) -> List<Arrangement> {
-  proved require rules.are_limits_usable(request.words, request.options)
-  proved require rules.are_new_lines_usable(request)
-  proved require rules.do_runs_fit(request, request.words.size)
-  proved require rules.is_between_phrases(request, request.words.size)
-  claim every each in result { rules.is_unfinished(each, request) }
-  claim every each in result { formula.is_scored(each, request) }
-  claim rules.have_different_breaks(result)
-  claim every each in result {
-    if each.height <= request.frame.height { each.score >= 0.0 }
-  }
-
-  claim result.size >= 1
-  claim every lines: List<Line> {
-    if rules.is_way(lines, request) {
-      any each in result { each.height <= rules.bottom_of(lines) }
-    }
-  }
-
-  claim every each in result {
-    if each.height <= request.frame.height { is_considered(rules.breaks_of(each.lines), request) }
-  }
-
-  claim every breaks: List<Int> {
-    if is_considered(breaks, request) {
-      any each in result {
-        each.height <= request.frame.height
-          and each.score <= formula.score(breaks, request.words, request.frame, request.options)
-      }
-    }
-  }
-
-  var found = whole_drafts(request)
-  for done, height_weight in safer_height_weights {
-    invariant every draft in found {
-      if draft.fits(request) { is_considered(draft.breaks(), request) }
-    }
-
-    invariant every breaks: List<Int> {
-      if is_found(breaks, request) or is_found_at(safer_height_weights[..done], breaks, request) {
-        has_as_good(found, breaks, request)
-      }
-    }
-
-    invariant are_sound(found, request.words.size, request) and are_different(found)
-
-    if height_weight < request.options.height_weight {
-      add_better(edit found, drafts_at(height_weight, request), request)
-    }
-  }
-
-  found.map(draft => Arrangement {
-    lines: draft.line_list(),
-    height: draft.height,
-    gap: request.options.gap,
-    score: draft.score(request),
-  })
-}
-
-// Returns the drafts that the request would get at another height weight.
-fn drafts_at(height_weight: Distance, request: Request) -> List<Draft> {
-  proved require rules.are_limits_usable(request.words, request.options)
-  proved require rules.are_new_lines_usable(request)
-  proved require rules.do_runs_fit(request, request.words.size)
-  proved require rules.is_between_phrases(request, request.words.size)
-  claim are_sound(result, request.words.size, request) and are_different(result)
-  claim every breaks: List<Int> {
-    is_found(breaks, request.with_height_weight(height_weight)) == has(result, breaks, request)
-  }
-
-  other = request.with_height_weight(height_weight)
-  found = whole_drafts(other)
-  prove every draft in found { draft.is_sound(request.words.size, request) } by {
-    height_weights.stays_sound(draft, other, request)
-  }
-
-  found
-}
-
-// Adds those of the others that fit, and beat all that were found to fit. So none is there twice.
-fn add_better(edit found: List<Draft>, others: [Draft], request: Request) {
-  spec end = request.words.size
-
-  proved require are_sound(found, end, request) and are_different(found)
-  proved require are_sound(others, end, request) and are_different(others)
-  claim are_sound(found, end, request) and are_different(found)
-  claim found.size >= old found.size and identical(found[..old found.size], old found)
-  claim every i in old found.size..found.size {
-    any other in others { identical(found[i], other) }
-  }
-
-  claim every other in others {
-    if other.fits(request) {
-      any kept in found {
-        kept.fits(request) and kept.score(request) <= other.score(request)
-      }
-    }
-  }
-
-  best = found.filter(draft => draft.fits(request)).map(draft => draft.score(request)).min()
-  prove if best is some(least) {
-    any kept in found { kept.fits(request) and kept.score(request) == least }
-  }
-
-  prove every kept in found {
-    if kept.fits(request) { best is some(least) and least <= kept.score(request) }
-  }
-
-  for at, draft in others {
-    invariant found.size >= old found.size and identical(found[..old found.size], old found)
-    invariant every i in old found.size..found.size {
-      any j in 0..at { identical(found[i], others[j]) }
-    }
-
-    if not draft.fits(request) { continue }
-    if best is some(least) and least <= draft.score(request) { continue }
-
-    // A draft with the same breaks would have the same score.
-    prove every kept in old found { kept.breaks() != draft.breaks() } by {
-      prove kept.is_scored(request) and draft.is_scored(request)
-    }
-
-    found.push(draft)
-  }
+// Each word or phrase can have a line of its own, so there's some way to set the text if the frame
+// is tall enough.
+pub spec fn can_run(request: Request) -> Bool {
+  rules.are_limits_usable(request.words, request.options)
+    and rules.are_new_lines_usable(request)
+    and rules.do_runs_fit(request, request.words.size)
+    and rules.is_between_phrases(request, request.words.size)
 }
 
 // Runs the search once, and returns the drafts that hold all the words.
-fn whole_drafts(request: Request) -> List<Draft> {
-  proved require rules.are_limits_usable(request.words, request.options)
-  proved require rules.are_new_lines_usable(request)
-  proved require rules.do_runs_fit(request, request.words.size)
-  proved require rules.is_between_phrases(request, request.words.size)
+pub fn whole_drafts(request: Request) -> List<Draft> {
+  proved require can_run(request)
   claim are_sound(result, request.words.size, request) and are_different(result)
   claim result.size >= 1 and heights.has_shortest(result, request.words.size, request)
 
@@ -292,46 +163,4 @@ fn extend(request: Request, targets: Targets, draft: Draft, start: Size, end: Si
   next = draft.followed_by(strip, targets.line_cost(strip, request.frame), request.options)
   proof scores.one_more_line(draft, next, strip, request)
   next
-}
-
-// One of the request's searches finds that these breaks fit.
-pub spec fn is_considered(breaks: [Int], request: Request) -> Bool {
-  is_found(breaks, request) or is_found_at(safer_height_weights, breaks, request)
-}
-
-spec fn is_found_at(height_weights: [Distance], breaks: [Int], request: Request) -> Bool {
-  any lower in height_weights {
-    lower < request.options.height_weight and is_found(breaks, request.with_height_weight(lower))
-  }
-}
-
-spec fn is_found(breaks: [Int], request: Request) -> Bool {
-  opaque
-
-  rules.are_limits_usable(request.words, request.options)
-    and rules.are_new_lines_usable(request)
-    and rules.do_runs_fit(request, request.words.size)
-    and rules.is_between_phrases(request, request.words.size)
-    and has(whole_drafts(request), breaks, request)
-}
-
-spec fn has(drafts: [Draft], breaks: [Int], request: Request) -> Bool {
-  any draft in drafts { draft.fits(request) and draft.breaks() == breaks }
-}
-
-spec fn has_as_good(drafts: [Draft], breaks: [Int], request: Request) -> Bool {
-  Request { words, frame, options, .. } = request
-  any draft in drafts {
-    draft.fits(request) and draft.score(request) <= formula.score(breaks, words, frame, options)
-  }
-}
-
-spec fn are_sound(drafts: [Draft], end: Int, request: Request) -> Bool {
-  every draft in drafts { draft.is_sound(end, request) }
-}
-
-spec fn are_different(drafts: [Draft]) -> Bool {
-  every i in 0..drafts.size {
-    every j in 0..i { drafts[i].breaks() != drafts[j].breaks() }
-  }
 }
