@@ -99,6 +99,14 @@ pub fn arrangements(request: Request) -> List<Arrangement> {
 
     if height_weight < request.options.height_weight {
       others = drafts_at(height_weight, request)
+
+      // Each that fits was found by this rerun, so that holds of those that are added.
+      prove every other in others {
+        if other.fits(request) { is_found_by_any_run(other.breaks(), request) }
+      } by {
+        prove has_fitting_draft(others, other.breaks(), request)
+      }
+
       add_better(edit found, others, request)
 
       // A draft's score goes by its breaks, so whatever is as good as it is as good as they are.

@@ -22,11 +22,24 @@ pub spec fn can_run(request: Request) -> Bool {
     and rules.is_between_phrases(request, request.words.size)
 }
 
+// What holds of the drafts that the search keeps, of those that hold the first `end` words. They
+// follow the rules and all differ, and no way to set those words is shorter than all of them.
+// There's one wherever a line can end, so there's one of the whole text.
+pub spec fn are_well_kept(drafts: [Draft], end: Int, request: Request) -> Bool {
+  are_sound(drafts, end, request)
+    and are_different(drafts)
+    and heights.has_shortest(drafts, end, request)
+    and if rules.is_between_phrases(request, end) { drafts.size >= 1 }
+}
+
+spec fn are_all_well_kept(drafts_by_end: [List<Draft>], request: Request) -> Bool {
+  every end, drafts in drafts_by_end { are_well_kept(drafts, end, request) }
+}
+
 // Runs the search once, and returns the drafts that hold all the words.
 pub fn whole_drafts(request: Request) -> List<Draft> {
   proved require can_run(request)
-  claim are_sound(result, request.words.size, request) and are_different(result)
-  claim result.size >= 1 and heights.has_shortest(result, request.words.size, request)
+  claim are_well_kept(result, request.words.size, request)
 
   Request { words, frame, options, .. } = request
   targets = Targets.new(words, frame, options)
@@ -35,21 +48,7 @@ pub fn whole_drafts(request: Request) -> List<Draft> {
   // drafts_by_end[n] has the drafts that hold the first n words. Inside a phrase there are none.
   var drafts_by_end: List<List<Draft>> = [[Draft.empty()]]
   for last_word in 0..words.size {
-    // Adding a line keeps both rules, so they hold of the finished arrangements too.
-    invariant every end, drafts in drafts_by_end { are_sound(drafts, end, request) }
-
-    // Drafts differ either in where their last line starts, or in the lines above it.
-    invariant every drafts in drafts_by_end { are_different(drafts) }
-
-    // The beam always keeps the shortest draft.
-    invariant every end, drafts in drafts_by_end { heights.has_shortest(drafts, end, request) }
-
-    // There's a draft wherever a line can end, so there's one of the whole text.
-    invariant every end, drafts in drafts_by_end {
-      if rules.is_between_phrases(request, end) { drafts.size >= 1 }
-    }
-
-    invariant drafts_by_end.size == last_word + 1
+    invariant are_all_well_kept(drafts_by_end, request) and drafts_by_end.size == last_word + 1
 
     drafts_by_end.push(next_drafts(request, targets, outlook, drafts_by_end))
   }
@@ -68,19 +67,9 @@ fn next_drafts(
 
   proved require targets.word_count() == outlook.word_count() == request.words.size
   proved require targets.are_for(request.words, request.frame, request.options)
-  proved require rules.are_limits_usable(request.words, request.options)
-  proved require rules.are_new_lines_usable(request)
-  proved require 1 <= end <= request.words.size and rules.do_runs_fit(request, request.words.size)
-  proved require every at, drafts in drafts_by_end { are_sound(drafts, at, request) }
-  proved require every drafts in drafts_by_end { are_different(drafts) }
-  proved require every at, drafts in drafts_by_end { heights.has_shortest(drafts, at, request) }
-  proved require every at, drafts in drafts_by_end {
-    if rules.is_between_phrases(request, at) { drafts.size >= 1 }
-  }
-
-  claim are_sound(result, end, request) and are_different(result)
-  claim heights.has_shortest(result, end, request)
-  claim if rules.is_between_phrases(request, end) { result.size >= 1 }
+  proved require can_run(request) and 1 <= end <= request.words.size
+  proved require are_all_well_kept(drafts_by_end, request)
+  claim are_well_kept(result, end, request)
 
   if not request.may_break(drafts_by_end.size) {
     proof heights.one_more_word([], drafts_by_end, request)
@@ -110,8 +99,7 @@ fn build(
 ) -> List<Draft> {
   proved require rules.are_limits_usable(request.words, request.options)
   proved require request.may_break(drafts_by_end.size)
-  proved require every end, drafts in drafts_by_end { are_sound(drafts, end, request) }
-  proved require every drafts in drafts_by_end { are_different(drafts) }
+  proved require are_all_well_kept(drafts_by_end, request)
   proved require drafts_by_end.size <= request.words.size == targets.word_count()
   proved require targets.are_for(request.words, request.frame, request.options)
   proved require every choice in choices { choice.is_allowed(request, drafts_by_end) }
@@ -140,6 +128,17 @@ fn build(
 
     draft = drafts_by_end[choice.start][choice.index]
     built.push(extend(request, targets, draft, choice.start, drafts_by_end.size))
+  }
+
+  // Drafts differ either in where their last line starts, or in the lines above it.
+  prove every i in 0..built.size {
+    every j in 0..i { built[i].breaks() != built[j].breaks() }
+  } by {
+    one = drafts_by_end[listed[i].start][listed[i].index]
+    other = drafts_by_end[listed[j].start][listed[j].index]
+    prove (one.breaks().last() else 0) == listed[i].start
+    prove (other.breaks().last() else 0) == listed[j].start
+    prove one.breaks() != other.breaks()
   }
 
   built
