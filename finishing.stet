@@ -194,19 +194,9 @@ fn stack(sized: [Strip], top: F64, gap: F64, request: Request) -> List<Line> {
   lines
 }
 
-// It has the block's breaks and score, and is widened and placed as was asked.
+// It's laid out as `arrange` promises, and still has the block's breaks and score.
 pub spec fn is_finished(finished: Arrangement, block: Arrangement, request: Request) -> Bool {
-  Request { frame, options, .. } = request
-  rules.is_in_frame(finished, request)
-    and rules.is_widened(finished, frame, options)
-    and rules.is_placed(
-      finished.lines.size,
-      rules.top_of(finished.lines),
-      rules.bottom_of(finished.lines),
-      frame,
-      options,
-    )
-    and (every line in finished.lines { rules.is_aligned(line, frame, options) })
+  rules.is_laid_out(finished, request)
     and rules.breaks_of(finished.lines) == rules.breaks_of(block.lines)
     and identical(finished.score, block.score)
 }

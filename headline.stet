@@ -152,28 +152,17 @@ pub fn arrange(
 ) -> List<Arrangement> fails Problem {
   spec asked = Request { words, phrases, frame, options }
 
+  // It always ends. It can only panic if a logarithm isn't finite, which no test has seen.
   claim never panics except [scoring.log_of]
   claim terminates
+
+  // Each arrangement stacks all the words inside the frame, in order and with no phrase broken.
+  // Each line fills the width or is limited, and the block is widened and placed as was asked.
   claim if succeeds {
-    every each in result { rules.is_in_frame(each, asked) }
+    every each in result { rules.is_laid_out(each, asked) }
   }
 
-  claim if succeeds {
-    every each in result { rules.is_widened(each, frame, options) }
-  }
-
-  claim if succeeds {
-    every each in result {
-      rules.is_placed(
-        each.lines.size,
-        rules.top_of(each.lines),
-        rules.bottom_of(each.lines),
-        frame,
-        options,
-      ) and every line in each.lines { rules.is_aligned(line, frame, options) }
-    }
-  }
-
+  // The words themselves stay inside the frame, and the gap apart from those of other lines.
   claim if succeeds {
     every each in result {
       rules.is_ink_inside(each.lines, words, frame)
@@ -181,22 +170,22 @@ pub fn arrange(
     }
   }
 
+  // No word is larger than its own limit, and each that has to start a line does.
   claim if succeeds {
-    every each in result { rules.keeps_own_limits(each.lines, words) }
+    every each in result {
+      rules.keeps_own_limits(each.lines, words) and rules.has_new_lines(each.lines, words)
+    }
   }
 
-  claim if succeeds {
-    every each in result { rules.has_new_lines(each.lines, words) }
-  }
-
-  claim if succeeds { rules.have_different_breaks(result) }
+  // There are from 1 to `count` arrangements, and no two have the same breaks.
+  claim if succeeds { 1 <= result.size <= options.count }
   claim if succeeds {
     every i in 0..result.size {
       every j in 0..i { result[i].breaks() != result[j].breaks() }
     }
   }
 
-  claim if succeeds { 1 <= result.size <= options.count }
+  // Every score is a number, and the lowest comes first.
   claim if succeeds {
     (every each in result { each.score >= 0.0 })
       and every i in 1..result.size { result[i - 1].score <= result[i].score }
@@ -207,7 +196,8 @@ pub fn arrange(
     every each in result { formula.is_scored(each, asked) }
   }
 
-  // The first choice is the best that any search found. proved.stet shows what that's good for.
+  // The first choice is the best that any run of the search found. From that, proved.stet shows
+  // that raising the height weight never gives a worse one.
   claim if succeeds {
     reruns.is_found_by_any_run(rules.breaks_of(result[0].lines), asked)
   }
@@ -220,34 +210,32 @@ pub fn arrange(
     }
   }
 
-  // A text is set whenever there's a way to fit it, and a refusal says what's really in the way.
-  claim succeeds
-    == ((every phrase in phrases { phrase.end <= words.size }) and rules.can_fit(asked))
-  claim (fails :phrase_past_end(_)) == any phrase in phrases { phrase.end > words.size }
-  claim if fails :phrase_past_end(phrase) { phrases.has(phrase) and phrase.end > words.size }
-  claim (fails :limit_too_small(_))
-    == ((every phrase in phrases { phrase.end <= words.size })
-      and not rules.are_limits_usable(words, options))
-  claim if fails :limit_too_small(at) {
-    at < words.size
-      and rules.is_limit_too_small(words[at], options)
-      and every i in 0..at { not rules.is_limit_too_small(words[i], options) }
+  // A text is set whenever there's a way to fit it.
+  spec are_phrases_inside = rules.are_phrases_inside(asked)
+  claim succeeds == (are_phrases_inside and rules.can_fit(asked))
+
+  // These three faults are always refused, in this order, and the refusal names what's at fault.
+  claim (fails :phrase_past_end(_)) == not are_phrases_inside
+  claim if fails :phrase_past_end(phrase) {
+    phrases.has(phrase) and rules.is_past_end(phrase, words)
   }
+
+  spec are_limits_usable = rules.are_limits_usable(words, options)
+  claim (fails :limit_too_small(_)) == (are_phrases_inside and not are_limits_usable)
+  claim if fails :limit_too_small(at) { rules.is_first_limit_too_small(at, asked) }
 
   claim (fails :break_in_phrase(_))
-    == ((every phrase in phrases { phrase.end <= words.size })
-      and rules.are_limits_usable(words, options)
-      and not rules.are_new_lines_usable(asked))
-  claim if fails :break_in_phrase(at) {
-    rules.is_break_in_phrase(asked, at)
-      and every i in 0..at { not rules.is_break_in_phrase(asked, i) }
-  }
+    == (are_phrases_inside and are_limits_usable and not rules.are_new_lines_usable(asked))
+  claim if fails :break_in_phrase(at) { rules.is_first_break_in_phrase(at, asked) }
 
+  // Words that are called too wide really stick out, so that no taller frame would do.
   claim if fails :too_wide(run) {
-    rules.is_first_too_wide(run, asked) and rules.has_no_way(asked)
+    rules.is_first_too_wide(run, asked)
+      and rules.sticks_out(asked, run.start, run.end)
+      and rules.has_no_way(asked)
   }
 
-  claim if fails :too_wide(run) { rules.sticks_out(asked, run.start, run.end) }
+  // A text that's called too tall needs just the height that's named.
   claim if fails :too_tall(needed) {
     needed > frame.height and rules.is_least_height(needed, asked)
   }

@@ -89,11 +89,28 @@ pub spec fn are_limits_usable(words: [Word], options: Options) -> Bool {
   every word in words { not is_limit_too_small(word, options) }
 }
 
+pub spec fn is_first_limit_too_small(at: Int, request: Request) -> Bool {
+  Request { words, options, .. } = request
+  0 <= at < words.size
+    and is_limit_too_small(words[at], options)
+    and every i in 0..at { not is_limit_too_small(words[i], options) }
+}
+
+pub spec fn is_past_end(phrase: Phrase, words: [Word]) -> Bool { phrase.end > words.size }
+
+pub spec fn are_phrases_inside(request: Request) -> Bool {
+  every phrase in request.phrases { not is_past_end(phrase, request.words) }
+}
+
 // The word has to start a line, but a phrase keeps it with the word before.
 pub spec fn is_break_in_phrase(request: Request, at: Int) -> Bool {
   0 <= at < request.words.size
     and request.words[at].starts_line
     and not is_between_phrases(request, at)
+}
+
+pub spec fn is_first_break_in_phrase(at: Int, request: Request) -> Bool {
+  is_break_in_phrase(request, at) and every i in 0..at { not is_break_in_phrase(request, i) }
 }
 
 pub spec fn are_new_lines_usable(request: Request) -> Bool {
@@ -295,6 +312,17 @@ pub spec fn is_aligned(line: Line, frame: Frame, options: Options) -> Bool {
       :center => (line.left - right).abs() <= 1e-12 * frame.width
       :right => right <= 1e-12 * frame.width
     }
+}
+
+// The arrangement is ready to draw. It's inside the frame, and is widened, placed and aligned as
+// was asked.
+pub spec fn is_laid_out(arrangement: Arrangement, request: Request) -> Bool {
+  Request { frame, options, .. } = request
+  lines = arrangement.lines
+  is_in_frame(arrangement, request)
+    and is_widened(arrangement, frame, options)
+    and is_placed(lines.size, top_of(lines), bottom_of(lines), frame, options)
+    and every line in lines { is_aligned(line, frame, options) }
 }
 
 // Where a word's ink starts and ends, when it's drawn on the line's baseline at the line's scale.
