@@ -7,9 +7,9 @@ pub module
 
 import ./finishing
 import ./formula
-import ./proofs/ink
-import ./proofs/new_lines
-import ./proofs/widths
+import ./proofs/faults
+import ./proofs/layouts
+import ./ranking
 import ./request { Request }
 import ./reruns
 import ./rules
@@ -210,7 +210,7 @@ pub fn arrange(
     }
   }
 
-  // A text is set whenever there's a way to fit it.
+  // A text is set whenever there's a way to fit it, unless a phrase runs past its end.
   spec are_phrases_inside = rules.are_phrases_inside(asked)
   claim succeeds == (are_phrases_inside and rules.can_fit(asked))
 
@@ -240,58 +240,15 @@ pub fn arrange(
     needed > frame.height and rules.is_least_height(needed, asked)
   }
 
-  if phrases.first_where(phrase => phrase.end > words.size) is some(phrase) {
-    fail :phrase_past_end(phrase)
-  }
-
   request = Request { words, phrases, frame, options }
-  if request.first_limit_too_small() is some(at) {
-    proof widths.limit_rules_out_every_way(at, request)
-    fail :limit_too_small(at)
+  if request.first_fault() is some(problem) {
+    proof faults.leave_no_way(problem, request)
+    fail problem
   }
 
-  if request.first_break_in_phrase() is some(at) {
-    proof new_lines.phrase_rules_out_every_way(at, request)
-    fail :break_in_phrase(at)
-  }
-
-  if request.first_too_wide() is some(run) {
-    proof widths.rules_out_every_way(run, request)
-    fail :too_wide(run)
-  }
-
-  var found = reruns.arrangements(request)
-  shortest = found.min_by(each => each.height)?.height else panic("no run is too wide")
-  if shortest > frame.height { fail Problem.too_tall(shortest) }
-
-  found.retain(each => each.height <= frame.height)
-  found.sort_by(each => each.score)
-  prove every each in found { found[0].score <= each.score }
-  prove every breaks: List<Int> {
-    if reruns.is_found_by_any_run(breaks, request) {
-      found[0].score <= formula.score(breaks, words, frame, options)
-    }
-  }
-
-  found.truncate(options.count)
-  prove rules.have_different_breaks(found)
-  prove every each in found { each.score >= 0.0 }
-  finished = finishing.finish_all(found, request)
-  prove every each in finished {
-    rules.is_ink_inside(each.lines, words, frame)
-      and rules.is_ink_apart(each.lines, words, frame, each.gap)
-  } by {
-    ink.stays_in_place(each, request)
-  }
-
-  prove every each in finished { rules.keeps_own_limits(each.lines, words) } by {
-    widths.words_keep_their_limits(each.lines, request)
-  }
-
-  prove every each in finished { rules.has_new_lines(each.lines, words) } by {
-    new_lines.all_are_there(each, request)
-  }
-
+  best = ranking.best_that_fit(reruns.arrangements(request), request)
+  finished = finishing.finish_all(best, request)
+  proof layouts.keep_each_word(finished, request)
   finished
 }
 

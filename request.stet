@@ -1,6 +1,6 @@
 // What the caller asked for, and which lines that allows.
 
-import ./headline { Distance, Frame, Options, Phrase, Word }
+import ./headline { Distance, Frame, Options, Phrase, Problem, Word }
 import ./rules
 import ./strips { Strip }
 
@@ -44,13 +44,25 @@ pub fn Request.strip(self, start: Size, end: Size) -> Strip? {
   if strip.scale >= @options.min_scale { strip } else { none }
 }
 
+// Returns why the request has to be refused however tall its frame is, if it does.
+pub fn Request.first_fault(self) -> Problem? {
+  if @phrases.first_where(phrase => phrase.end > @words.size) is some(phrase) {
+    return :phrase_past_end(phrase)
+  }
+
+  if @first_limit_too_small() is some(at) { return :limit_too_small(at) }
+  if @first_break_in_phrase() is some(at) { return :break_in_phrase(at) }
+  if @first_too_wide() is some(run) { return :too_wide(run) }
+  none
+}
+
 // Returns the position of the first word whose own limit is below min_scale.
-pub fn Request.first_limit_too_small(self) -> Size? {
+fn Request.first_limit_too_small(self) -> Size? {
   @words.find_where(word => word.max_scale is some(limit) and limit < @options.min_scale)
 }
 
 // Returns the position of the first word that has to start a line where a phrase allows no break.
-pub fn Request.first_break_in_phrase(self) -> Size? {
+fn Request.first_break_in_phrase(self) -> Size? {
   claim if result is some(at) { rules.is_break_in_phrase(self, at) }
   claim every at in 0..(result else @words.size) { not rules.is_break_in_phrase(self, at) }
 
@@ -62,7 +74,7 @@ pub fn Request.first_break_in_phrase(self) -> Size? {
 }
 
 // Returns the first word or phrase that's too wide even for a line of its own.
-pub fn Request.first_too_wide(self) -> Phrase? {
+fn Request.first_too_wide(self) -> Phrase? {
   claim if result is some(run) { rules.is_first_too_wide(run, self) }
   claim if result is none { rules.do_runs_fit(self, @words.size) }
 
