@@ -1,6 +1,6 @@
 import headline { Frame, Line, Options, Phrase, Problem, Word }
 import tasks
-import ./helpers { broken, measured }
+import ./helpers { abc, broken, capitals, frame_of, measured, scored }
 
 fn best(text: Str, frame: Frame, options: Options = Options {}) -> Text {
   broken(text, headline.arrange(measured(text), frame, options)[0])
@@ -56,14 +56,14 @@ test "a greater height weight gives up emphasis for a fuller frame" {
 
 // At 1,000 the search runs three times, and each run finds all four.
 test "a height weight reorders a short text's arrangements, and each is there once" {
-  words = measured("AA BBB CCCC")
-  frame = Frame { width: 120.0, height: 170.0 }
+  words = abc()
+  frame = frame_of(170.0)
   at_0 = headline.arrange(words, frame, Options { gap: 5.0, height_weight: 0.0 })
-  expect at_0.map(each => "{broken("A B C", each)}: {each.score.to_fixed(3)}")
+  expect scored("A B C", at_0)
     == ["A / B / C: 0.180", "A B / C: 0.384", "A / B C: 0.828", "A B C: 1.770"]
 
   at_1000 = headline.arrange(words, frame, Options { gap: 5.0, height_weight: 1000.0 })
-  expect at_1000.map(each => "{broken("A B C", each)}: {each.score.to_fixed(2)}")
+  expect scored("A B C", at_1000, places: 2)
     == ["A / B / C: 176.65", "A / B C: 530.24", "A B / C: 676.85", "A B C: 937.60"]
 }
 
@@ -147,8 +147,8 @@ test "a phrase that runs past the last word is refused" {
 }
 
 test "an empty phrase may be at the end of the text, but not past it" {
-  words = measured("AA BBB CCCC")
-  frame = Frame { width: 120.0, height: 170.0 }
+  words = abc()
+  frame = frame_of(170.0)
   options = Options { gap: 5.0 }
   expect headline.arrange(words, frame, options, [Phrase { start: 3, end: 3 }])
     == headline.arrange(words, frame, options)
@@ -159,8 +159,8 @@ test "an empty phrase may be at the end of the text, but not past it" {
 }
 
 test "phrases that share a word are too wide together, though either would fit alone" {
-  words = measured("AA BBB CCCC")
-  frame = Frame { width: 120.0, height: 170.0 }
+  words = abc()
+  frame = frame_of(170.0)
   phrases = [Phrase { start: 0, end: 2 }, Phrase { start: 1, end: 3 }]
   at_11 = Options { gap: 5.0, min_scale: 11.0 }
   expect headline.arrange(words, frame, at_11, phrases) fails :too_wide(Phrase { start: 0, end: 3 })
@@ -243,9 +243,7 @@ test "the defaults are the ones that the README lists" {
 }
 
 test "the README's example gives the sizes and baselines that it shows" {
-  words = [(1.8, 1.0), (2.0, 1.0), (2.9, 3.0), (2.6, 1.0), (3.1, 1.0)].map(
-    ((width, weight)) => Word { width, space: 0.35, ascent: 0.73, descent: 0.0, weight }
-  )
+  words = capitals([(1.8, 1.0), (2.0, 1.0), (2.9, 3.0), (2.6, 1.0), (3.1, 1.0)])
   frame = Frame { width: 400.0, height: 250.0 }
   block = headline.arrange(words, frame, Options { gap: 10.0 }, [Phrase { start: 3, end: 5 }])[0]
   expect broken("WE ALL LOVE NEW YORK", block) == "WE ALL / LOVE / NEW YORK"
@@ -271,12 +269,8 @@ test "equal limits set every line at one scale" {
 }
 
 test "the README's finished poster is where it says" {
-  words = [
-    Word { width: 2.2, space: 0.35, ascent: 0.73, descent: 0.0, max_scale: 60.0 },
-    Word { width: 3.7, space: 0.35, ascent: 0.73, descent: 0.0, weight: 3.0 },
-    Word { width: 4.5, space: 0.35, ascent: 0.73, descent: 0.0, weight: 3.0 },
-  ]
-
+  var words = capitals([(2.2, 1.0), (3.7, 3.0), (4.5, 3.0)])
+  words[0].max_scale = 60.0
   options = Options { gap: 10.0, max_gap: 40.0, placement: :middle, alignment: :center }
   poster = headline.arrange(words, Frame { width: 400.0, height: 300.0 }, options)[0]
   expect poster.lines.map(
@@ -286,8 +280,7 @@ test "the README's finished poster is where it says" {
 
 test "the README's cover keeps its byline apart" {
   text = "MOBY DICK BY HERMAN MELVILLE"
-  var words =
-    [3.3, 2.7, 1.5, 4.9, 5.3].map(width => Word { width, space: 0.35, ascent: 0.73, descent: 0.0 })
+  var words = capitals([(3.3, 1.0), (2.7, 1.0), (1.5, 1.0), (4.9, 1.0), (5.3, 1.0)])
   frame = Frame { width: 400.0, height: 120.0 }
   options = Options { gap: 10.0 }
   expect broken(text, headline.arrange(words, frame, options)[0])

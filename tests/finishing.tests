@@ -1,18 +1,12 @@
 // Worked cases of a word's own limit, wider gaps and placing. The frame is always 120 wide.
 
-import headline { Arrangement, Frame, Options, Phrase, Placement, Positive, Word }
+import headline { Arrangement, Options, Phrase, Placement, Positive, Word }
 import sim
 import tasks
-import ./helpers { broken, measured }
+import ./helpers { abc, frame_of, measured, scored, tops }
 
-// Three words of widths 2, 3 and 4.
-const abc = "AA BBB CCCC"
-
-fn frame_of(height: Positive) -> Frame { Frame { width: 120.0, height } }
-
-// Measures the text, and gives its first words these limits.
-fn limited(text: Str, limits: [Positive?]) -> List<Word> {
-  var words = measured(text)
+// Gives the first words these limits.
+fn limited(take words: List<Word>, limits: [Positive?]) -> List<Word> {
   for at, max_scale in limits { words[at] = Word { ..words[at], max_scale } }
   words
 }
@@ -21,11 +15,9 @@ fn with_breaks(found: [Arrangement], breaks: List<Size>) -> Arrangement {
   found.first_where(each => each.breaks() == breaks) else panic("those breaks fit")
 }
 
-fn tops(block: Arrangement) -> List<F64> { block.lines.map(line => line.top) }
-
 test "a line stops at the least of the block's limit and its words'" {
   options = Options { gap: 5.0, max_scale: 35.0 }
-  found = headline.arrange(limited(abc, [15.0, 50.0]), frame_of(170.0), options)
+  found = headline.arrange(limited(abc(), [15.0, 50.0]), frame_of(170.0), options)
   expect with_breaks(found, [1, 2, 3]).lines.map(line => (line.scale, line.is_limited))
     == [(15.0, true), (35.0, true), (30.0, false)]
 
@@ -34,7 +26,7 @@ test "a line stops at the least of the block's limit and its words'" {
 }
 
 test "a line that fills the width exactly at a word's limit isn't marked" {
-  found = headline.arrange(limited(abc, [20.0]), frame_of(170.0), Options { gap: 5.0 })
+  found = headline.arrange(limited(abc(), [20.0]), frame_of(170.0), Options { gap: 5.0 })
   first = with_breaks(found, [2, 3]).lines[0]
   expect (first.scale, first.is_limited) == (20.0, false)
 }
@@ -43,7 +35,7 @@ test "a word's limit can make a text fit" {
   options = Options { gap: 5.0 }
   expect headline.arrange(measured("AA"), frame_of(40.0), options) fails :too_tall(needed)
     and needed == 60.0
-  line = headline.arrange(limited("AA", [40.0]), frame_of(40.0), options)[0].lines[0]
+  line = headline.arrange(limited(measured("AA"), [40.0]), frame_of(40.0), options)[0].lines[0]
   expect (line.scale, line.width, line.is_limited) == (40.0, 80.0, true)
 }
 
@@ -51,18 +43,20 @@ test "a limit below min_scale is refused after a phrase past the end, and before
   text = "AAAAAAA BBB CCCC"
   frame = frame_of(170.0)
   options = Options { gap: 5.0, min_scale: 20.0 }
-  words = limited(text, [none, 15.0, 10.0])
+  words = limited(measured(text), [none, 15.0, 10.0])
   expect headline.arrange(words, frame, options) fails :limit_too_small(1)
   expect headline.arrange(words, frame, options, [
     Phrase { start: 2, end: 4 },
   ]) fails :phrase_past_end(_)
-  expect headline.arrange(limited(text, [none, 20.0, 20.0]), frame, options) fails :too_wide(
-    Phrase { start: 0, end: 1 }
-  )
+  expect headline.arrange(
+    limited(measured(text), [none, 20.0, 20.0]),
+    frame,
+    options,
+  ) fails :too_wide(Phrase { start: 0, end: 1 })
 }
 
 test "gaps widen until the block reaches the frame's height, or they reach the largest gap" {
-  found = headline.arrange(measured(abc), frame_of(170.0), Options { gap: 5.0, max_gap: 30.0 })
+  found = headline.arrange(abc(), frame_of(170.0), Options { gap: 5.0, max_gap: 30.0 })
   [full, short, _, single] = found else panic("all four fit")
   expect full.lines.map(line => (line.scale, line.baseline))
     == [(60.0, 60.0), (40.0, 120.0), (30.0, 170.0)]
@@ -75,14 +69,14 @@ test "gaps widen until the block reaches the frame's height, or they reach the l
 
 test "whether a text fits goes by the ordinary gap" {
   options = Options { gap: 5.0, max_gap: 30.0, min_scale: 30.0 }
-  expect headline.arrange(measured(abc), frame_of(139.0), options) fails :too_tall(needed)
+  expect headline.arrange(abc(), frame_of(139.0), options) fails :too_tall(needed)
     and needed == 140.0
-  [only] = headline.arrange(measured(abc), frame_of(140.0), options) else panic("not just one")
+  [only] = headline.arrange(abc(), frame_of(140.0), options) else panic("not just one")
   expect only.gap == 5.0 and tops(only) == [0.0, 65.0, 110.0]
 }
 
 test "the largest gap may equal the gap, but can't be below it" {
-  block = headline.arrange(measured(abc), frame_of(170.0), Options { gap: 5.0, max_gap: 5.0 })[0]
+  block = headline.arrange(abc(), frame_of(170.0), Options { gap: 5.0, max_gap: 5.0 })[0]
   expect block.gap == 5.0 and block.height == 140.0
 
   sim.allow_panics(1)
@@ -94,12 +88,10 @@ fn options_with(max_gap: headline.Distance) -> Options { Options { gap: 5.0, max
 test "widening can change which arrangement comes first" {
   text = "P QQQQ RRRR"
   plain = headline.arrange(measured(text), frame_of(190.0), Options { gap: 5.0 })
-  expect plain[..2].map(each => "{broken(text, each)}: {each.score.to_fixed(3)}")
-    == ["P / QQQQ / RRRR: 1.724", "P QQQQ / RRRR: 1.875"]
+  expect scored(text, plain[..2]) == ["P / QQQQ / RRRR: 1.724", "P QQQQ / RRRR: 1.875"]
 
   widened = headline.arrange(measured(text), frame_of(190.0), Options { gap: 5.0, max_gap: 30.0 })
-  expect widened[..2].map(each => "{broken(text, each)}: {each.score.to_fixed(3)}")
-    == ["P QQQQ / RRRR: 1.612", "P / QQQQ / RRRR: 1.724"]
+  expect scored(text, widened[..2]) == ["P QQQQ / RRRR: 1.612", "P / QQQQ / RRRR: 1.724"]
   expect widened[0].height == 80.0 and widened[1].gap == 5.0
 }
 
@@ -111,7 +103,7 @@ test "a block that's still short goes at the top, middle or bottom" {
   ]
   for (placement, expected) in cases {
     options = Options { gap: 5.0, max_gap: 10.0, placement }
-    block = headline.arrange(measured(abc), frame_of(170.0), options)[0]
+    block = headline.arrange(abc(), frame_of(170.0), options)[0]
     expect block.gap == 10.0 and block.height == 150.0 and block.score.to_fixed(3) == "0.415"
     expect tops(block) == expected
     expect block.lines[2].baseline == expected[2] + 30.0
@@ -123,7 +115,7 @@ test "a single line has no gap to widen, and is placed like any block" {
   (placement, top, baseline) =
     each((Placement.middle, "14.545", "25.455"), (Placement.bottom, "29.091", "40.000"))
   options = Options { gap: 5.0, max_gap: 30.0, placement }
-  [only] = headline.arrange(measured(abc), frame_of(40.0), options) else panic("not just one")
+  [only] = headline.arrange(abc(), frame_of(40.0), options) else panic("not just one")
   [line] = only.lines else panic("not one line")
   expect line.scale.to_fixed(3) == "10.909" and only.height.to_fixed(3) == "10.909"
   expect only.gap == 5.0 and only.score.to_fixed(3) == "1.810"
@@ -132,7 +124,7 @@ test "a single line has no gap to widen, and is placed like any block" {
 
 test "a marked line can be centered, and its words move with it" {
   options = Options { gap: 5.0, max_scale: 35.0, alignment: :center }
-  words = limited(abc, [15.0])
+  words = limited(abc(), [15.0])
   found = headline.arrange(words, frame_of(170.0), options)
   expect with_breaks(found, [1, 2, 3]).lines.map(line => (line.is_limited, line.scale, line.left))
     == [(true, 15.0, 45.0), (true, 35.0, 7.5), (false, 30.0, 0.0)]
@@ -141,13 +133,13 @@ test "a marked line can be centered, and its words move with it" {
   expect first.left == 15.0 and first.word_lefts(words) == [15.0, 60.0]
 
   full =
-    with_breaks(headline.arrange(limited(abc, [20.0]), frame_of(170.0), options), [2, 3]).lines[0]
+    with_breaks(headline.arrange(limited(abc(), [20.0]), frame_of(170.0), options), [2, 3]).lines[0]
   expect (full.is_limited, full.scale, full.left) == (false, 20.0, 0.0)
 }
 
 test "a marked line can go at the right" {
   options = Options { gap: 5.0, alignment: :right }
-  line = headline.arrange(limited("AA", [40.0]), frame_of(40.0), options)[0].lines[0]
+  line = headline.arrange(limited(measured("AA"), [40.0]), frame_of(40.0), options)[0].lines[0]
   expect (line.is_limited, line.scale, line.width, line.left) == (true, 40.0, 80.0, 40.0)
 }
 

@@ -1,8 +1,7 @@
 // Raising the height weight of a long text, whose search can't follow every arrangement.
 
-import headline { Frame, Options, Word }
-import ../demo/font
-import ./helpers { rescored }
+import headline { Frame, Options }
+import ./helpers { in_demo_font, rescored }
 
 const address = """
   Four score and seven years ago our fathers brought forth on this continent, a new nation,
@@ -13,12 +12,8 @@ const address = """
   that that nation might live. It is altogether fitting and proper that we should do this.
   """
 
-fn address_words() -> List<Word> {
-  address.upper_ascii().words().map(word => font.measure(word, 1.0) else panic("no glyph"))
-}
-
 test "102 words at a height weight of 20 do as well as the default's first choice would" {
-  var words = address_words()
+  var words = in_demo_font(address)
   for at, text in address.words().list() {
     if text.ends_with(".") and at + 1 < words.size { words[at + 1].starts_line = true }
   }
@@ -35,7 +30,7 @@ test "102 words at a height weight of 20 do as well as the default's first choic
 }
 
 test "54 words at a height weight of 10,000 do as well as the first choice at 20 would" {
-  words = address_words()
+  words = in_demo_font(address)
   frame = Frame { width: 400.0, height: 560.0 }
   at_20 = headline.arrange(words[..54], frame, Options { gap: 10.0, height_weight: 20.0 })[0]
   raised = headline.arrange(words[..54], frame, Options { gap: 10.0, height_weight: 1e4 })[0]

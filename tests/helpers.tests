@@ -1,4 +1,7 @@
-import headline { Arrangement, Frame, Options, Phrase, Word }
+// Makes words and frames for the other tests, reads arrangements, and checks the rules on them.
+
+import headline { Arrangement, Frame, Options, Phrase, Positive, Word }
+import ../demo/font
 
 // Measures a text in a font whose letters and spaces are all 1 by 1. Each * adds 1 to a word's
 // weight.
@@ -12,11 +15,37 @@ pub fn measured(text: Str) -> List<Word> {
   })
 }
 
+// Three words of widths 2, 3 and 4. Those at these positions start a new line.
+pub fn abc(starts: [Size] = []) -> List<Word> {
+  var words = measured("AA BBB CCCC")
+  for at in starts { words[at].starts_line = true }
+  words
+}
+
+// Makes a word of each width and weight, as the README's examples measure them.
+pub fn capitals(figures: [(Positive, Positive)]) -> List<Word> {
+  figures.map(((width, weight)) => Word { width, space: 0.35, ascent: 0.73, descent: 0.0, weight })
+}
+
+pub fn in_demo_font(text: Str) -> List<Word> {
+  text.upper_ascii().words().map(word => font.measure(word, 1.0) else panic("no glyph"))
+}
+
+// The frame that `abc` is set in, which is 120 wide.
+pub fn frame_of(height: Positive) -> Frame { Frame { width: 120.0, height } }
+
 // Returns the text with a slash at each break.
 pub fn broken(text: Str, arrangement: Arrangement) -> Text {
   words = text.words().list()
   arrangement.lines.map(line => words[line.start..line.end].join(" ")).join(" / ")
 }
+
+// Returns each arrangement's breaks and its score to so many places, as in "A B / C: 0.384".
+pub fn scored(text: Str, found: [Arrangement], places: Size = 3) -> List<Text> {
+  found.map(each => "{broken(text, each)}: {each.score.to_fixed(places)}")
+}
+
+pub fn tops(block: Arrangement) -> List<F64> { block.lines.map(line => line.top) }
 
 // Returns what a block that was scored at one height weight would score at another.
 pub fn rescored(block: Arrangement, frame: Frame, from: F64, to: F64) -> F64 {

@@ -1,6 +1,7 @@
 // Making a word from measurements that nothing has checked.
 
-import headline { Frame, Word }
+import headline { Word }
+import ./helpers { frame_of }
 
 test "a blank word is turned down" {
   (ascent, descent) = each((0.0, 0.0), (0.2, -0.3))
@@ -14,7 +15,7 @@ test "a dash is the same word however it's made" {
 
 test "an underscore is accepted, and its baseline is above the frame" {
   underscore = Word.from_measurements(2.0, 1.0, -0.1, 0.3) else panic("it has ink")
-  line = headline.arrange([underscore], Frame { width: 120.0, height: 40.0 })[0].lines[0]
+  line = headline.arrange([underscore], frame_of(40.0))[0].lines[0]
   expect line.scale == 60.0 and line.top == 0.0
   expect line.bottom.is_near(12.0, 1e-12) and line.baseline == -6.0
 }

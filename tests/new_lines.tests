@@ -1,24 +1,13 @@
 // Worked cases of words that start a new line. The frame is always 120 wide, and the gap is 5.
 
-import headline { Arrangement, Frame, Options, Phrase, Positive, Word }
-import ./helpers { broken, measured }
+import headline { Arrangement, Options, Phrase, Word }
+import ./helpers { abc, broken, frame_of, measured, tops }
 
 const plain = Options { gap: 5.0 }
-
-fn frame_of(height: Positive) -> Frame { Frame { width: 120.0, height } }
-
-// Three words of widths 2, 3 and 4. Those at these positions start a new line.
-fn abc(starts: [Size]) -> List<Word> {
-  var words = measured("AA BBB CCCC")
-  for at in starts { words[at].starts_line = true }
-  words
-}
 
 fn breaks(found: [Arrangement]) -> List<Text> { found.map(each => broken("A B C", each)) }
 
 fn scores(found: [Arrangement]) -> List<Text> { found.map(each => each.score.to_fixed(3)) }
-
-fn tops(block: Arrangement) -> List<F64> { block.lines.map(line => line.top) }
 
 test "only the arrangements that break before such a word are left" {
   at_b = headline.arrange(abc([1]), frame_of(170.0), plain)
@@ -32,14 +21,14 @@ test "only the arrangements that break before such a word are left" {
 
 test "on the first word it changes nothing" {
   found = headline.arrange(abc([0]), frame_of(170.0), plain)
-  expect found == headline.arrange(abc([]), frame_of(170.0), plain)
+  expect found == headline.arrange(abc(), frame_of(170.0), plain)
   expect breaks(found) == ["A / B / C", "A B / C", "A / B C", "A B C"]
   expect found.all(each => each.lines[0].top == 0.0)
 }
 
 test "an arrangement that's ruled out doesn't use up the count" {
   options = Options { ..plain, count: 1 }
-  free = headline.arrange(abc([]), frame_of(80.0), options)
+  free = headline.arrange(abc(), frame_of(80.0), options)
   expect breaks(free) == ["A B / C"] and scores(free) == ["0.706"]
 
   found = headline.arrange(abc([1]), frame_of(80.0), options)
@@ -49,7 +38,7 @@ test "an arrangement that's ruled out doesn't use up the count" {
 
 test "a text that's too tall needs the least height of the arrangements that are left" {
   frame = frame_of(54.0)
-  expect breaks(headline.arrange(abc([]), frame, plain)) == ["A B C"]
+  expect breaks(headline.arrange(abc(), frame, plain)) == ["A B C"]
   expect headline.arrange(abc([1]), frame, plain) fails :too_tall(needed) and needed == 80.0
   expect headline.arrange(abc([2]), frame, plain) fails :too_tall(needed) and needed == 55.0
   expect headline.arrange(abc([1, 2]), frame, plain) fails :too_tall(needed) and needed == 140.0

@@ -1,16 +1,10 @@
 // What a weight does to the first choice. The frame is always 400 wide, and the gap is 10.
 
 import headline { Arrangement, Frame, Options, Positive, Word }
-import ../demo/font
-import ./helpers { broken }
+import ./helpers { broken, capitals, in_demo_font, scored }
 
 fn ranked(words: [Word], height: Positive) -> List<Arrangement> {
   headline.arrange(words, Frame { width: 400.0, height }, Options { gap: 10.0 })
-}
-
-// Makes a word of each width and weight.
-fn capitals(figures: [(Positive, Positive)]) -> List<Word> {
-  figures.map(((width, weight)) => Word { width, space: 0.35, ascent: 0.73, descent: 0.0, weight })
 }
 
 fn scales(block: Arrangement) -> List<Text> { block.lines.map(line => line.scale.to_fixed(1)) }
@@ -25,8 +19,7 @@ test "a very heavy word stays large, in a full frame" {
 test "a very heavy word's own line scores well ahead of the single line" {
   (weight, apart, together) = each((10.0, "0.465", "2.578"), (1e9, "0.417", "2.800"))
   found = ranked(capitals([(2.9, weight), (1.1, 1.0), (2.0, 1.0)]), 200.0)
-  expect found.map(each => "{broken("LOVE IS ALL", each)}: {each.score.to_fixed(3)}")
-    == ["LOVE / IS ALL: {apart}", "LOVE IS ALL: {together}"]
+  expect scored("LOVE IS ALL", found) == ["LOVE / IS ALL: {apart}", "LOVE IS ALL: {together}"]
 }
 
 test "a very light word doesn't empty the frame" {
@@ -38,8 +31,7 @@ test "a very light word doesn't empty the frame" {
 test "equal weights give the same scores as none" {
   weight = each(1.0, 7.0)
   found = ranked(capitals([(2.9, weight), (1.1, weight), (2.0, weight)]), 200.0)
-  expect found.map(each => "{broken("LOVE IS ALL", each)}: {each.score.to_fixed(3)}")
-    == ["LOVE / IS ALL: 0.064", "LOVE IS ALL: 2.103"]
+  expect scored("LOVE IS ALL", found) == ["LOVE / IS ALL: 0.064", "LOVE IS ALL: 2.103"]
 }
 
 const headlines: List<Text> = [
@@ -92,7 +84,7 @@ type Trial { at: Size, plain: Arrangement, weighted: Arrangement }
 fn trials(weight: Positive) -> List<Trial> {
   var all = List<Trial>()
   for text in headlines {
-    words = text.upper_ascii().words().map(word => font.measure(word, 1.0) else panic("no glyph"))
+    words = in_demo_font(text)
     for height in [120.0, 200.0, 400.0, 560.0] {
       plain = ranked(words, height)[0]
       for at in 0..words.size {
