@@ -1,5 +1,4 @@
 import headline { Frame, Line, Options, Phrase, Problem, Word }
-import tasks
 import ./helpers { abc, broken, capitals, frame_of, measured, scored }
 
 fn best(text: Str, frame: Frame, options: Options = Options {}) -> Text {
@@ -65,46 +64,6 @@ test "a height weight reorders a short text's arrangements, and each is there on
   at_1000 = headline.arrange(words, frame, Options { gap: 5.0, height_weight: 1000.0 })
   expect scored("A B C", at_1000, places: 2)
     == ["A / B / C: 176.65", "A / B C: 530.24", "A B / C: 676.85", "A B C: 937.60"]
-}
-
-test "the space after the last word doesn't change which arrangement is best" {
-  text = "WE ALL LOVE** NEW YORK"
-  var words = measured(text)
-  words[4] = Word { ..words[4], space: each(0.0, 1.0) }
-  block = headline.arrange(words, Frame { width: 90.0, height: 100.0 })[0]
-  expect broken(text, block) == "WE ALL / LOVE** / NEW / YORK"
-}
-
-test "there are as many arrangements as were asked for, unless there aren't that many" {
-  frame = Frame { width: 10.0, height: 100.0 }
-  expect headline.arrange(measured("A B C"), frame, Options { count: 2 }).size == 2
-  all = headline.arrange(measured("A B C"), frame, Options { count: Int.max_value() })
-  expect all.map(each => each.breaks()).sorted() == [[1, 2, 3], [1, 3], [2, 3], [3]]
-}
-
-test "a count far above the breadth gets every arrangement" {
-  frame = Frame { width: 1.0, height: 100.0 }
-  expect headline.arrange(measured("A ".repeat(12)), frame, Options { count: 5000 }).size == 2048
-}
-
-// Other breaks give lines of the same heights in another order, whose sum rounds to just too much.
-test "asking for one arrangement gets the first of five, in a frame that it fills exactly" {
-  words = [(2.9, 2.0), (2.9, 1.0), (3.5, 1.0), (2.9, 2.0), (2.9, 2.0), (3.5, 3.0)].map(
-    ((width, weight)) => Word { width, space: 0.3, ascent: 0.7, descent: 0.0, weight }
-  )
-  frame = Frame { width: 400.0, height: 294.2444082583127 }
-  block = headline.arrange(words, frame, Options { gap: 10.0, count: each(5, 1) })[0]
-  expect block.breaks() == [2, 4, 5, 6] and block.height == frame.height
-}
-
-// There are 2^29 ways to break this text. One line is 1 high, and any two are at least 4.
-test "asking for every arrangement of a long text is cheap if few of them fit" {
-  words = measured("A ".repeat(30))
-  options = Options { count: Int.max_value() }
-  tasks.isolated(limits: tasks.Limits { memory: 16 << 20 }, () => {
-    expect headline.arrange(words, Frame { width: 59.0, height: 2.0 }, options).size == 1
-    expect headline.arrange(words, Frame { width: 59.0, height: 0.5 }, options) fails :too_tall(_)
-  })
 }
 
 test "a frame that's too low is refused, with the height that would do" {

@@ -1,9 +1,10 @@
-// Worked cases of a word's own limit, wider gaps and placing. The frame is always 120 wide.
+// A word's own limit, wider gaps and placing. In the worked cases the frame is 120 wide.
 
-import headline { Arrangement, Options, Phrase, Placement, Positive, Word }
+import headline { Alignment, Arrangement, Options, Phrase, Placement, Positive, Word }
 import sim
 import tasks
-import ./helpers { abc, frame_of, measured, scored, tops }
+import ./helpers { abc, expect_rules, frame_of, measured, scored, tops }
+import ./sketches { Case, Settings, Sketches, case_of }
 
 // Gives the first words these limits.
 fn limited(take words: List<Word>, limits: [Positive?]) -> List<Word> {
@@ -147,4 +148,27 @@ test "a text with no words has a height of 0 and the ordinary gap, wherever it's
   options = Options { gap: 5.0, max_gap: 30.0, placement: each(Placement.all) }
   [only] = headline.arrange([], frame_of(100.0), options) else panic("not just one")
   expect only.lines.is_empty() and only.height == 0.0 and only.gap == 5.0
+}
+
+// All that placing has to leave alone.
+fn unplaced(block: Arrangement) -> (F64, F64, List<(Size, F64, F64, Bool)>) {
+  (
+    block.score,
+    block.gap,
+    block.lines.map(line => (line.end, line.scale, line.width, line.is_limited)),
+  )
+}
+
+test "placing changes no break, scale, mark, gap, score or order" (
+  text: Sketches,
+  settings: Settings,
+  placement: Placement,
+  alignment: Alignment,
+) {
+  Case { words, phrases, frame, options } = case_of(text, settings)
+  placing = Options { ..options, placement, alignment }
+  plain = headline.arrange(words, frame, options, phrases) catch _ { [] }
+  placed = headline.arrange(words, frame, placing, phrases) catch _ { [] }
+  expect placed.map(unplaced) == plain.map(unplaced)
+  if not placed.is_empty() { expect_rules(placed, words, frame, placing, phrases) }
 }

@@ -1,7 +1,9 @@
-// Raising the height weight of a long text, whose search can't follow every arrangement.
+// What the height weight does, above all to a long text, whose search can't follow every
+// arrangement.
 
-import headline { Frame, Options }
-import ./helpers { in_demo_font, rescored }
+import headline { Arrangement, Frame, Options }
+import ./helpers { expect_rules, in_demo_font, rescored }
+import ./sketches { Case, Settings, Small, case_of, random_text }
 
 const address = """
   Four score and seven years ago our fathers brought forth on this continent, a new nation,
@@ -36,4 +38,32 @@ test "54 words at a height weight of 10,000 do as well as the first choice at 20
   raised = headline.arrange(words[..54], frame, Options { gap: 10.0, height_weight: 1e4 })[0]
   expect raised.score <= rescored(at_20, frame, 20.0, 1e4) + 1e-9
   expect raised.score < 0.6335
+}
+
+// A narrow search misses its best in a text of this length, as the default does in a long one.
+test "a raised height weight does as well as the first choices at 2 and at 20 would" (
+  seed: u64,
+  settings: Settings,
+  breadth: Small,
+) {
+  var text = random_text(20, seed)
+  text[7].starts_line = true
+  text[12].ties = 4
+  Case { words, phrases, frame, options } = case_of(text, settings)
+  narrow = Options { ..options, breadth: 1 + breadth }
+  var bounds = List<(F64, Arrangement)>()
+  for height_weight in [2.0, 2.5, 20.0, 21.0, 1e4, 1e9] {
+    raised = Options { ..narrow, height_weight }
+    found = headline.arrange(words, frame, raised, phrases) catch _ {
+      expect bounds.is_empty()
+      return
+    }
+
+    expect_rules(found, words, frame, raised, phrases)
+    for (lower, first) in bounds {
+      expect found[0].score <= rescored(first, frame, lower, height_weight) + 1e-12 * height_weight
+    }
+
+    if height_weight == 2.0 or height_weight == 20.0 { bounds.push((height_weight, found[0])) }
+  }
 }

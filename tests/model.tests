@@ -1,76 +1,11 @@
 // Compares the package with a slow model that tries every set of breaks and shares no code with it.
 
-import headline { Alignment, Arrangement, Frame, Options, Phrase, Placement, Word }
+import headline { Frame, Options, Word }
 import random
-import ./helpers { expect_rules, rescored }
-
-type Small = Int where 0 <= it <= 5
-
-type Sketch {
-  width: Small,
-  space: Small,
-  ascent: Small,
-  descent: Small,
-  weight: Small,
-  ties: Small,
-  limit: Small? = none,
-  starts_line: Bool = false,
-}
-
-type Sketches = List<Sketch> where 1 <= it.size <= 11
-
-type Settings {
-  height: u8,
-  count: Small,
-  gap: Small,
-  pull: Small,
-  least: Small,
-  most: Small,
-  widening: Small? = none,
-  has_own_limits: Bool = false,
-  has_new_lines: Bool = false,
-}
-
-type Case { words: List<Word>, phrases: List<Phrase>, frame: Frame, options: Options }
+import ./sketches { Case, Settings, Sketch, Sketches, Small, case_of, random_text }
 
 // Its height is with the ordinary gap, which decides whether it fits.
 type Candidate { breaks: List<Size>, height: F64, gap: F64, widened_height: F64, score: F64 }
-
-fn case_of(sketches: [Sketch], settings: Settings) -> Case {
-  var phrases = List<Phrase>()
-  for at, sketch in sketches {
-    if sketch.ties == 4 {
-      phrases.push(Phrase { start: at, end: min(at + 2, sketches.size) })
-    }
-  }
-
-  Case {
-    words: sketches.map(sketch => Word {
-      width: F64(2 + 3 * sketch.width),
-      space: F64(sketch.space) / 2.0,
-      ascent: F64(3 + sketch.ascent),
-      descent: F64(sketch.descent - 2),
-      weight: F64(1 + sketch.weight),
-      max_scale: if settings.has_own_limits and sketch.limit is some(limit) {
-        F64(3 + 2 * limit)
-      } else {
-        none
-      },
-      starts_line: settings.has_new_lines and sketch.starts_line,
-    }),
-    phrases,
-    // The odd fraction keeps the two versions' rounding from deciding whether a block fits.
-    frame: Frame { width: 60.0, height: F64(settings.height) * 2.0 + 20.0123457 },
-    options: Options {
-      count: 1 + 2 * settings.count,
-      gap: F64(settings.gap),
-      height_weight: F64(settings.pull * settings.pull),
-      min_scale: F64(settings.least) * 0.77,
-      max_scale: if settings.most == 0 { none } else { F64(3 + settings.most) },
-      max_gap: if settings.widening is some(more) { F64(settings.gap + more.pow(3)) } else { none },
-    },
-  }
-}
 
 // Finds by bisection the scale for a weight of 1 at which the words would cover the frame.
 fn Case.base_scale(self) -> F64 {
@@ -253,19 +188,6 @@ test "it finds the best of the ways that a new line leaves, though it only follo
   Case { ..case, options: Options { ..case.options, max_gap: 9.0 } }.expect_the_best()
 }
 
-fn random_text(size: Size, seed: u64) -> List<Sketch> {
-  var rng = random.new(seed)
-  List.filled_by(size, _ => Sketch {
-    width: rng.below(6),
-    space: 2,
-    ascent: rng.below(6),
-    descent: rng.below(6),
-    weight: rng.below(3),
-    ties: 0,
-    limit: if rng.below(4) == 0 { rng.below(6) } else { none },
-  })
-}
-
 test "even the narrowest search finds as many as were asked for" (
   text: Sketches,
   settings: Settings,
@@ -336,111 +258,4 @@ test "ten words get their best arrangement at the default breadth, though 254 ot
     else panic("the shorter ones fit")
   expect best.breaks == tall[rank].breaks
   expect headline.arrange(case.words, case.frame, case.options)[0].breaks() == best.breaks
-}
-
-test "a count above the breadth gets what a search of that breadth would" (
-  text: Sketches,
-  settings: Settings,
-) {
-  Case { words, phrases, frame, options } = case_of(text, settings)
-  narrow = headline.arrange(words, frame, Options { ..options, breadth: 1 }, phrases) catch _ { [] }
-  matched = Options { ..options, breadth: options.count }
-  expect narrow == (headline.arrange(words, frame, matched, phrases) catch _ { [] })
-}
-
-// A narrow search misses its best in a text of this length, as the default does in a long one.
-test "a raised height weight does as well as the first choices at 2 and at 20 would" (
-  seed: u64,
-  settings: Settings,
-  breadth: Small,
-) {
-  var text = random_text(20, seed)
-  text[7].starts_line = true
-  text[12].ties = 4
-  Case { words, phrases, frame, options } = case_of(text, settings)
-  narrow = Options { ..options, breadth: 1 + breadth }
-  var bounds = List<(F64, Arrangement)>()
-  for height_weight in [2.0, 2.5, 20.0, 21.0, 1e4, 1e9] {
-    raised = Options { ..narrow, height_weight }
-    found = headline.arrange(words, frame, raised, phrases) catch _ {
-      expect bounds.is_empty()
-      return
-    }
-
-    expect_rules(found, words, frame, raised, phrases)
-    for (lower, first) in bounds {
-      expect found[0].score <= rescored(first, frame, lower, height_weight) + 1e-12 * height_weight
-    }
-
-    if height_weight == 2.0 or height_weight == 20.0 { bounds.push((height_weight, found[0])) }
-  }
-}
-
-test "the space after the last word changes nothing" (
-  text: Sketches,
-  settings: Settings,
-  space: headline.Distance,
-) {
-  Case { words, phrases, frame, options } = case_of(text, settings)
-  var respaced = copy words
-  respaced[words.size - 1] = Word { ..words[words.size - 1], space }
-  found = headline.arrange(words, frame, options, phrases) catch _ { [] }
-  expect found == (headline.arrange(respaced, frame, options, phrases) catch _ { [] })
-}
-
-test "only the weights' ratios matter" (text: Sketches, settings: Settings, boost: u8) {
-  Case { words, phrases, frame, options } = case_of(text, settings)
-  var uneven = copy words
-  uneven[0].weight = words[0].weight + F64(boost)
-  found = headline.arrange(uneven, frame, options, phrases) catch _ { [] }
-  for factor in [1e-9, 7.0, 1e6] {
-    scaled = uneven.map(word => Word { ..word, weight: word.weight * factor })
-    again = headline.arrange(scaled, frame, options, phrases) catch _ { [] }
-    expect again.size == found.size
-    for rank, block in again { expect block.score.is_near(found[rank].score, 1e-9) }
-  }
-}
-
-// All that placing has to leave alone.
-fn unplaced(block: Arrangement) -> (F64, F64, List<(Size, F64, F64, Bool)>) {
-  (
-    block.score,
-    block.gap,
-    block.lines.map(line => (line.end, line.scale, line.width, line.is_limited)),
-  )
-}
-
-test "placing changes no break, scale, mark, gap, score or order" (
-  text: Sketches,
-  settings: Settings,
-  placement: Placement,
-  alignment: Alignment,
-) {
-  Case { words, phrases, frame, options } = case_of(text, settings)
-  placing = Options { ..options, placement, alignment }
-  plain = headline.arrange(words, frame, options, phrases) catch _ { [] }
-  placed = headline.arrange(words, frame, placing, phrases) catch _ { [] }
-  expect placed.map(unplaced) == plain.map(unplaced)
-  if not placed.is_empty() { expect_rules(placed, words, frame, placing, phrases) }
-}
-
-test "new lines only take arrangements away, and leave every number in the others as it was" (
-  text: Sketches,
-  settings: Settings,
-  placement: Placement,
-  alignment: Alignment,
-) {
-  Case { words, phrases, frame, options } =
-    case_of(text, Settings { ..settings, has_new_lines: true })
-  all = Options { ..options, count: Int.max_value(), placement, alignment }
-  unmarked = words.map(word => Word { ..word, starts_line: false })
-  free = headline.arrange(unmarked, frame, all, phrases) catch _ { [] }
-  found = headline.arrange(words, frame, all, phrases) catch _ { [] }
-  left = free.filter(
-    block => block.lines.all(
-      line => not words[line.start + 1..line.end].any(word => word.starts_line)
-    )
-  )
-
-  expect found.sorted_by(each => each.breaks()) == left.sorted_by(each => each.breaks())
 }

@@ -1,7 +1,8 @@
-// Worked cases of words that start a new line. The frame is always 120 wide, and the gap is 5.
+// Words that start a new line. In the worked cases the frame is 120 wide, and the gap is 5.
 
-import headline { Arrangement, Options, Phrase, Word }
+import headline { Alignment, Arrangement, Options, Phrase, Placement, Word }
 import ./helpers { abc, broken, frame_of, measured, tops }
+import ./sketches { Case, Settings, Sketches, case_of }
 
 const plain = Options { gap: 5.0 }
 
@@ -101,4 +102,25 @@ test "that refusal comes after a phrase past the end and a small limit, and befo
 
   overlong = [Phrase { start: 1, end: 4 }]
   expect headline.arrange(words, frame, options, overlong) fails :phrase_past_end(_)
+}
+
+test "new lines only take arrangements away, and leave every number in the others as it was" (
+  text: Sketches,
+  settings: Settings,
+  placement: Placement,
+  alignment: Alignment,
+) {
+  Case { words, phrases, frame, options } =
+    case_of(text, Settings { ..settings, has_new_lines: true })
+  all = Options { ..options, count: Int.max_value(), placement, alignment }
+  unmarked = words.map(word => Word { ..word, starts_line: false })
+  free = headline.arrange(unmarked, frame, all, phrases) catch _ { [] }
+  found = headline.arrange(words, frame, all, phrases) catch _ { [] }
+  left = free.filter(
+    block => block.lines.all(
+      line => not words[line.start + 1..line.end].any(word => word.starts_line)
+    )
+  )
+
+  expect found.sorted_by(each => each.breaks()) == left.sorted_by(each => each.breaks())
 }

@@ -1,7 +1,8 @@
-// What a weight does to the first choice. The frame is always 400 wide, and the gap is 10.
+// What a word's weight does. In the worked cases the frame is 400 wide, and the gap is 10.
 
 import headline { Arrangement, Frame, Options, Positive, Word }
 import ./helpers { broken, capitals, in_demo_font, scored }
+import ./sketches { Case, Settings, Sketches, case_of }
 
 fn ranked(words: [Word], height: Positive) -> List<Arrangement> {
   headline.arrange(words, Frame { width: 400.0, height }, Options { gap: 10.0 })
@@ -141,4 +142,17 @@ test "less weight spoils at most one first choice in a hundred" {
 test "a weight of 2 or 3 often makes its word the largest" {
   (weight, usual) = each((2.0, 220), (3.0, 251))
   expect 10 * trials(weight).count(trial => trial.stands_out()) >= 9 * usual
+}
+
+test "only the weights' ratios matter" (text: Sketches, settings: Settings, boost: u8) {
+  Case { words, phrases, frame, options } = case_of(text, settings)
+  var uneven = copy words
+  uneven[0].weight = words[0].weight + F64(boost)
+  found = headline.arrange(uneven, frame, options, phrases) catch _ { [] }
+  for factor in [1e-9, 7.0, 1e6] {
+    scaled = uneven.map(word => Word { ..word, weight: word.weight * factor })
+    again = headline.arrange(scaled, frame, options, phrases) catch _ { [] }
+    expect again.size == found.size
+    for rank, block in again { expect block.score.is_near(found[rank].score, 1e-9) }
+  }
 }
