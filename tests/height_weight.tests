@@ -2,8 +2,28 @@
 // arrangement.
 
 import headline { Arrangement, Frame, Options }
-import ./helpers { expect_rules, in_demo_font, rescored }
+import ./helpers { abc, best, expect_rules, frame_of, in_demo_font, rescored, scored }
 import ./sketches { Case, Settings, Small, case_of, random_text }
+
+test "a greater height weight gives up emphasis for a fuller frame" {
+  text = "WORK* HARD* PLAY NICE"
+  frame = Frame { width: 90.0, height: 90.0 }
+  expect best(text, frame, Options { height_weight: 0.0 }) == "WORK* / HARD* / PLAY NICE"
+  expect best(text, frame, Options { height_weight: 100.0 }) == "WORK* / HARD* / PLAY / NICE"
+}
+
+// At 1,000 the search runs three times, and each run finds all four.
+test "a height weight reorders a short text's arrangements, and each is there once" {
+  words = abc()
+  frame = frame_of(170.0)
+  at_0 = headline.arrange(words, frame, Options { gap: 5.0, height_weight: 0.0 })
+  expect scored("A B C", at_0)
+    == ["A / B / C: 0.180", "A B / C: 0.384", "A / B C: 0.828", "A B C: 1.770"]
+
+  at_1000 = headline.arrange(words, frame, Options { gap: 5.0, height_weight: 1000.0 })
+  expect scored("A B C", at_1000, places: 2)
+    == ["A / B / C: 176.65", "A / B C: 530.24", "A B / C: 676.85", "A B C: 937.60"]
+}
 
 const address = """
   Four score and seven years ago our fathers brought forth on this continent, a new nation,

@@ -40,6 +40,11 @@ pub fn broken(text: Str, arrangement: Arrangement) -> Text {
   arrangement.lines.map(line => words[line.start..line.end].join(" ")).join(" / ")
 }
 
+// Sets a text as `measured` reads it, and returns its first choice's breaks.
+pub fn best(text: Str, frame: Frame, options: Options = Options {}) -> Text {
+  broken(text, headline.arrange(measured(text), frame, options)[0])
+}
+
 // Returns each arrangement's breaks and its score to so many places, as in "A B / C: 0.384".
 pub fn scored(text: Str, found: [Arrangement], places: Size = 3) -> List<Text> {
   found.map(each => "{broken(text, each)}: {each.score.to_fixed(places)}")
