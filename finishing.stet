@@ -3,6 +3,7 @@
 part proofs/aligning, proofs/filling
 
 import ./headline { Arrangement, Frame, Line, Options }
+import ./proofs/drift
 import ./proofs/stacks { are_in_range, stacked_bottom }
 import ./request { Request }
 import ./rules

@@ -17,9 +17,9 @@ proof fn widening_rounds_little(sized: [Strip], gap: F64, frame: Frame) {
     }
   } by {
     prove 0.0 <= extra <= frame.height
-    stacks.widening_adds_up(sized, gap, extra, frame)
+    drift.widening_adds_up(sized, gap, extra, frame)
     after = stacked_bottom(sized, sized.size, 0.0, gap + extra / gaps)
-    stacks.stays_inside(before, after, extra, frame)
+    drift.stays_inside(before, after, extra, frame)
   }
 
   stacks.descends(sized, sized.size, sized.size, 0.0, gap, frame)
@@ -48,8 +48,8 @@ proof fn widening_fills_frame(sized: [Strip], gap: F64, max_gap: F64, used: F64,
   }
 
   if sized.size <= rules.most_lines {
-    stacks.widening_adds_up(sized, gap, used, frame)
-    stacks.ends_at_bottom(before, after, used, frame)
+    drift.widening_adds_up(sized, gap, used, frame)
+    drift.ends_at_bottom(before, after, used, frame)
   }
 }
 
@@ -68,8 +68,8 @@ proof fn moving_rounds_little(sized: [Strip], gap: F64, wanted: F64, frame: Fram
     }
   } by {
     prove 0.0 <= top <= room - 1.2e-10 * frame.height <= frame.height
-    stacks.moving_adds_up(sized, gap, top, frame)
-    stacks.stays_inside(before, stacked_bottom(sized, sized.size, top, gap), top, frame)
+    drift.moving_adds_up(sized, gap, top, frame)
+    drift.stays_inside(before, stacked_bottom(sized, sized.size, top, gap), top, frame)
   }
 
   stacks.descends(sized, sized.size, sized.size, 0.0, gap, frame)
@@ -100,12 +100,12 @@ proof fn moving_places_block(
 
   claim rules.is_placed(sized.size, top, after, frame, options)
 
-  stacks.moving_adds_up(sized, gap, top, frame)
+  drift.moving_adds_up(sized, gap, top, frame)
   if sized.size > rules.most_lines { return }
   if options.placement is :middle {
-    stacks.ends_in_middle(before, after, top, frame)
+    drift.ends_in_middle(before, after, top, frame)
   } else {
-    stacks.ends_at_bottom(before, after, top, frame)
+    drift.ends_at_bottom(before, after, top, frame)
   }
 }
 
