@@ -3,6 +3,7 @@
 part proofs/aligning, proofs/filling
 
 import ./headline { Arrangement, Frame, Line, Options }
+import ./margins { steps_past_any_room }
 import ./proofs/drift
 import ./proofs/stacks { are_in_range, stacked_bottom }
 import ./request { Request }
@@ -19,6 +20,8 @@ pub fn finish_all(take blocks: List<Arrangement>, request: Request) -> List<Arra
   claim result.size == old blocks.size
   claim every at, each in result { is_finished(each, (old blocks)[at], request) }
 
+  // With these defaults, `finish` would size and stack every line again only to leave it where it
+  // is. That makes a request for thousands of arrangements take over half as long again.
   Request { options, .. } = request
   if options.max_gap is none and options.placement is :top and options.alignment is :left {
     prove every block in blocks { is_finished(block, block, request) } by {
@@ -138,28 +141,31 @@ fn aligned_left(strip: Strip, request: Request) -> F64 {
 
 // Returns how much of the room under a block it can be given, where `bottom_after` says where it
 // would then end. That's all of it, less a hair if rounding would take the block out of the frame.
+// margins.stet explains the numbers.
 fn usable(room: F64, frame: Frame, bottom_after: pure fn(F64) -> F64) -> F64 {
   proved require 0.0 <= room <= frame.height
 
   // If rounding only matters very near the frame's bottom, the hair is a thin one.
   spec rounds_little = every extra: F64 {
-    if 0.0 < extra <= room - 1.2e-10 * frame.height { bottom_after(extra) <= frame.height }
+    if 0.0 < extra <= room - margins.safe_hair * frame.height {
+      bottom_after(extra) <= frame.height
+    }
   }
 
   claim identical(result, 0.0) or (0.0 < result <= room and bottom_after(result) <= frame.height)
-  claim if rounds_little { result >= room - 3e-10 * frame.height }
+  claim if rounds_little { result >= room - margins.thickest_hair * frame.height }
 
-  // The hair is counted in parts of the frame's height, and doubles with each try.
-  var parts = 0
-  while parts < 1 << 54 {
-    invariant 0 <= parts < 1 << 55 and if rounds_little { parts <= 2_600_000 }
-    decreases (1 << 55) - parts
+  var steps = 0
+  while steps < steps_past_any_room {
+    invariant 0 <= steps < 2 * steps_past_any_room
+      and if rounds_little { steps <= margins.most_steps }
+    decreases 2 * steps_past_any_room - steps
 
-    extra = room - F64(parts) * 1e-16 * frame.height
+    extra = room - F64(steps) * margins.step * frame.height
     if extra <= 0.0 { break }
     if bottom_after(extra) <= frame.height { return extra }
-    prove if parts >= 1_250_000 { extra <= room - 1.2e-10 * frame.height }
-    parts = 2 * parts + 1
+    prove if steps >= margins.safe_steps { extra <= room - margins.safe_hair * frame.height }
+    steps = 2 * steps + 1
   }
 
   0.0

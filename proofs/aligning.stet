@@ -2,7 +2,8 @@
 
 part of finishing
 
-// With none of the options, a block is finished as the search left it.
+// With no widening, placing or aligning asked for, a block is finished as the search left it. That
+// lets `finish_all` skip the work.
 proof fn needs_nothing(block: Arrangement, request: Request) {
   require rules.is_unfinished(block, request), block.height <= request.frame.height
   require request.options.max_gap is none,

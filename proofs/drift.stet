@@ -1,7 +1,9 @@
 // Shows how little rounding can add to a block's bottom, when it's moved down or widened.
+// margins.stet says how the margins follow from each other.
 
 import ./stacks { are_in_range, descends, stacked_bottom }
 import ../headline { Frame }
+import ../margins { drift_of_all_lines, drift_per_line, most_drift, safe_hair, thickest_hair }
 import ../rules
 import ../strips { Strip }
 
@@ -9,25 +11,25 @@ import ../strips { Strip }
 pub spec fn is_lowered(before: F64, after: F64, extra: F64, frame: Frame) -> Bool {
   0.0 <= before <= frame.height
     and 0.0 <= after <= 1e10
-    and (after - before - extra).abs() <= 1.1e-10 * frame.height
+    and (after - before - extra).abs() <= most_drift * frame.height
 }
 
 // A block that's lowered by clearly less than its room stays in the frame.
 pub proof fn stays_inside(before: F64, after: F64, extra: F64, frame: Frame) {
   require is_lowered(before, after, extra, frame),
-    0.0 <= extra <= frame.height - before - 1.2e-10 * frame.height
+    0.0 <= extra <= frame.height - before - safe_hair * frame.height
   claim after <= frame.height
 }
 
 pub proof fn ends_at_bottom(before: F64, after: F64, extra: F64, frame: Frame) {
   require is_lowered(before, after, extra, frame), 0.0 <= extra <= frame.height
-  require extra >= frame.height - before - 3e-10 * frame.height
+  require extra >= frame.height - before - thickest_hair * frame.height
   claim frame.height - after <= 1e-9 * frame.height
 }
 
 pub proof fn ends_in_middle(before: F64, after: F64, top: F64, frame: Frame) {
   require is_lowered(before, after, top, frame), 0.0 <= top <= (frame.height - before) / 2.0
-  require top >= (frame.height - before) / 2.0 - 3e-10 * frame.height
+  require top >= (frame.height - before) / 2.0 - thickest_hair * frame.height
   claim (top - (frame.height - after)).abs() <= 1e-9 * frame.height
 }
 
@@ -46,8 +48,8 @@ pub proof fn widening_adds_up(sized: [Strip], gap: F64, extra: F64, frame: Frame
   descends(sized, sized.size, sized.size, 0.0, gap, frame)
   prove 0.0 <= each <= frame.height and (gaps * each - extra).abs() <= 1e-15 * frame.height
   drifts_little(sized, sized.size, 0.0, gap, each, gap + each, frame)
-  prove F64(sized.size) * 1e-14 * frame.height <= 1.01e-10 * frame.height
-  prove (after - before - 0.0 - gaps * each).abs() <= 1.01e-10 * frame.height
+  prove F64(sized.size) * drift_per_line * frame.height <= drift_of_all_lines * frame.height
+  prove (after - before - 0.0 - gaps * each).abs() <= drift_of_all_lines * frame.height
   descends(sized, sized.size, sized.size, 0.0, gap + each, frame)
   stays_near(after, before, gaps * each, extra, frame)
 }
@@ -58,7 +60,7 @@ proof fn stays_near(after: F64, before: F64, added: F64, extra: F64, frame: Fram
     0.0 <= after,
     0.0 <= added <= 2e9
   require (added - extra).abs() <= 1e-15 * frame.height,
-    (after - before - 0.0 - added).abs() <= 1.01e-10 * frame.height
+    (after - before - 0.0 - added).abs() <= drift_of_all_lines * frame.height
   claim is_lowered(before, after, extra, frame)
 }
 
@@ -74,10 +76,10 @@ pub proof fn moving_adds_up(sized: [Strip], gap: F64, top: F64, frame: Frame) {
   descends(sized, sized.size, sized.size, 0.0, gap, frame)
   if sized.size <= rules.most_lines {
     drifts_little(sized, sized.size, top, gap, 0.0, gap, frame)
-    prove F64(sized.size) * 1e-14 * frame.height <= 1.01e-10 * frame.height
+    prove F64(sized.size) * drift_per_line * frame.height <= drift_of_all_lines * frame.height
     prove F64(sized.size - 1) * 0.0 == 0.0
-    prove (after - before - top - 0.0).abs() <= 1.01e-10 * frame.height
-    prove (after - before - 0.0 - top).abs() <= 1.01e-10 * frame.height
+    prove (after - before - top - 0.0).abs() <= drift_of_all_lines * frame.height
+    prove (after - before - 0.0 - top).abs() <= drift_of_all_lines * frame.height
     descends(sized, sized.size, sized.size, top, gap, frame)
     stays_near(after, before, top, top, frame)
   }
@@ -86,10 +88,15 @@ pub proof fn moving_adds_up(sized: [Strip], gap: F64, top: F64, frame: Frame) {
 // After `count` lines, the bottom is lower by the top and by what the gaps gained, but for
 // rounding.
 spec fn is_near(after: F64, before: F64, top: F64, each: F64, count: Int, frame: Frame) -> Bool {
-  (after - before - top - F64(count - 1) * each).abs() <= F64(count) * 1e-14 * frame.height
+  (after - before - top - F64(count - 1) * each).abs() <= F64(count) * drift_per_line * frame.height
 }
 
-// Each line adds at most a part in 10^14 of the frame's height to the error.
+// Each line adds at most `drift_per_line` of the frame's height to the error.
+//
+// The lemmas below show that for one more line. They count on 9e-15 of it, since the allowance is
+// rounded too. The line's sums use 4e-15, the product that counts the gaps uses 1e-15, and the rest
+// covers the subtractions in `is_near`. Bounds such as 1.2 and 3.3 frames only say roughly how
+// large each number is, which is what limits its rounding.
 proof fn drifts_little(
   sized: [Strip],
   count: Int,
@@ -179,8 +186,8 @@ proof fn next_line_drifts(
   one_more_gap(count, each, frame)
   one_more_part(count, frame)
   added = F64(count - 1) * each
-  allowed = F64(count) * 1e-14 * frame.height
-  next_allowed = F64(count + 1) * 1e-14 * frame.height
+  allowed = F64(count) * drift_per_line * frame.height
+  next_allowed = F64(count + 1) * drift_per_line * frame.height
   stays_bounded(after, before, top, added, allowed, frame)
   sums_drift(
     after,
@@ -209,8 +216,8 @@ proof fn one_more_gap(count: Int, each: F64, frame: Frame) {
 proof fn one_more_part(count: Int, frame: Frame) {
   require 1 <= count < rules.most_lines
 
-  spec allowed = F64(count) * 1e-14 * frame.height
-  spec next_allowed = F64(count + 1) * 1e-14 * frame.height
+  spec allowed = F64(count) * drift_per_line * frame.height
+  spec next_allowed = F64(count + 1) * drift_per_line * frame.height
   claim 0.0 <= allowed <= 1e-9 * frame.height and 0.0 <= next_allowed <= 1e-9 * frame.height
   claim next_allowed - allowed >= 9e-15 * frame.height
 }

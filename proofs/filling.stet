@@ -12,7 +12,7 @@ proof fn widening_rounds_little(sized: [Strip], gap: F64, frame: Frame) {
   claim 0.0 <= frame.height - before <= frame.height
   claim every extra: F64 {
     if sized.size <= rules.most_lines
-        and 0.0 < extra <= frame.height - before - 1.2e-10 * frame.height {
+        and 0.0 < extra <= frame.height - before - margins.safe_hair * frame.height {
       stacked_bottom(sized, sized.size, 0.0, gap + extra / gaps) <= frame.height
     }
   } by {
@@ -35,7 +35,9 @@ proof fn widening_fills_frame(sized: [Strip], gap: F64, max_gap: F64, used: F64,
   require before <= frame.height,
     not (stacked_bottom(sized, sized.size, 0.0, max_gap) <= frame.height)
   require 0.0 <= used <= frame.height, used == 0.0 or after <= frame.height
-  require if sized.size <= rules.most_lines { used >= frame.height - before - 3e-10 * frame.height }
+  require if sized.size <= rules.most_lines {
+    used >= frame.height - before - margins.thickest_hair * frame.height
+  }
 
   claim after <= frame.height and gap <= wider < max_gap
   claim if sized.size <= rules.most_lines { frame.height - after <= 1e-9 * frame.height }
@@ -63,11 +65,11 @@ proof fn moving_rounds_little(sized: [Strip], gap: F64, wanted: F64, frame: Fram
 
   claim 0.0 <= wanted <= frame.height
   claim every top: F64 {
-    if sized.size <= rules.most_lines and 0.0 < top <= wanted - 1.2e-10 * frame.height {
+    if sized.size <= rules.most_lines and 0.0 < top <= wanted - margins.safe_hair * frame.height {
       stacked_bottom(sized, sized.size, top, gap) <= frame.height
     }
   } by {
-    prove 0.0 <= top <= room - 1.2e-10 * frame.height <= frame.height
+    prove 0.0 <= top <= room - margins.safe_hair * frame.height <= frame.height
     drift.moving_adds_up(sized, gap, top, frame)
     drift.stays_inside(before, stacked_bottom(sized, sized.size, top, gap), top, frame)
   }
@@ -96,7 +98,7 @@ proof fn moving_places_block(
   require before <= frame.height,
     identical(wanted, if options.placement is :middle { room / 2.0 } else { room })
   require 0.0 <= top <= wanted <= frame.height
-  require if sized.size <= rules.most_lines { top >= wanted - 3e-10 * frame.height }
+  require if sized.size <= rules.most_lines { top >= wanted - margins.thickest_hair * frame.height }
 
   claim rules.is_placed(sized.size, top, after, frame, options)
 
