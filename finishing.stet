@@ -59,7 +59,7 @@ fn finish(block: Arrangement, request: Request) -> Arrangement {
     proof full_block_is_placed(sized.size, bottom, request.frame, request.options)
   }
 
-  Arrangement { lines, height: bottom_of(sized, top, gap) - top, gap, score: block.score }
+  Arrangement { lines, height: bottom_if_stacked(sized, top, gap) - top, gap, score: block.score }
 }
 
 // Sizes the lines again, since their tops and bottoms only give their heights after rounding.
@@ -91,12 +91,12 @@ fn widened_gap(sized: [Strip], frame: Frame, options: Options) -> F64 {
 
   max_gap = options.max_gap else return options.gap
   if sized.size < 2 { return options.gap }
-  if bottom_of(sized, 0.0, max_gap) <= frame.height { return max_gap }
+  if bottom_if_stacked(sized, 0.0, max_gap) <= frame.height { return max_gap }
 
   gaps = F64(sized.size - 1)
-  room = frame.height - bottom_of(sized, 0.0, options.gap)
+  room = frame.height - bottom_if_stacked(sized, 0.0, options.gap)
   proof widening_rounds_little(sized, options.gap, frame)
-  used = usable(room, frame, extra => bottom_of(sized, 0.0, options.gap + extra / gaps))
+  used = usable(room, frame, extra => bottom_if_stacked(sized, 0.0, options.gap + extra / gaps))
   proof widening_fills_frame(sized, options.gap, max_gap, used, frame)
   options.gap + used / gaps
 }
@@ -115,7 +115,7 @@ fn placed_top(sized: [Strip], gap: F64, frame: Frame, options: Options) -> F64 {
     options,
   )
 
-  room = frame.height - bottom_of(sized, 0.0, gap)
+  room = frame.height - bottom_if_stacked(sized, 0.0, gap)
   wanted = match options.placement {
     :top => return 0.0
     :middle => room / 2.0
@@ -123,7 +123,7 @@ fn placed_top(sized: [Strip], gap: F64, frame: Frame, options: Options) -> F64 {
   }
 
   proof moving_rounds_little(sized, gap, wanted, frame)
-  used = usable(wanted, frame, top => bottom_of(sized, top, gap))
+  used = usable(wanted, frame, top => bottom_if_stacked(sized, top, gap))
   proof moving_places_block(sized, gap, wanted, used, frame, options)
   used
 }
@@ -172,7 +172,7 @@ fn usable(room: F64, frame: Frame, bottom_after: pure fn(F64) -> F64) -> F64 {
 }
 
 // Returns where the lines would end. This adds in the same order as `stack`, so they round alike.
-fn bottom_of(sized: [Strip], top: F64, gap: F64) -> F64 {
+fn bottom_if_stacked(sized: [Strip], top: F64, gap: F64) -> F64 {
   claim identical(result, stacked_bottom(sized, sized.size, top, gap))
 
   var bottom = top

@@ -2,7 +2,7 @@
 
 import ./formula
 import ./headline { Frame, Line, Options, Phrase, Word }
-import ./proofs/scores
+import ./proofs/line_inputs
 import ./request { Request }
 import ./rules
 
@@ -38,18 +38,20 @@ pub fn is_needed_height_exact(
 // Whichever words start a new line, an arrangement with the same breaks has the very same score.
 pub fn is_score_unchanged(
   words: [Word],
-  marked: [Word],
+  with_new_lines: [Word],
   frame: Frame,
   options: Options,
   phrases: [Phrase],
 ) -> Bool {
-  proved require rules.are_alike(words, marked)
+  proved require rules.differ_only_in_new_lines(words, with_new_lines)
   claim result
 
+  spec first = Request { words, phrases, frame, options }
+  spec second = Request { ..first, words: with_new_lines }
   before = headline.arrange(words, frame, options, phrases) catch _ { return true }
-  after = headline.arrange(marked, frame, options, phrases) catch _ { return true }
+  after = headline.arrange(with_new_lines, frame, options, phrases) catch _ { return true }
   for one in before {
-    proof scores.same_sums(rules.breaks_of(one.lines), words, marked, frame, options, options)
+    proof line_inputs.same_sums(rules.breaks_of(one.lines), first, second)
     for other in after {
       if one.breaks() == other.breaks() and one.score.bits() != other.score.bits() { return false }
     }
@@ -67,7 +69,7 @@ pub fn is_no_worse_when_raised(
   raised: Options,
   phrases: [Phrase],
 ) -> ProofOnly<Bool> {
-  proved require rules.are_options_alike(lower, raised)
+  proved require rules.differ_only_in_height_weight(lower, raised)
   require lower.height_weight == 2.0 or lower.height_weight == 20.0
   require lower.height_weight < raised.height_weight
   claim result

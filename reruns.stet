@@ -139,10 +139,9 @@ fn drafts_at(height_weight: Distance, request: Request) -> List<Draft> {
       == has_fitting_draft(result, breaks, request)
   }
 
-  other = request.with_height_weight(height_weight)
-  found = search.whole_drafts(other)
+  found = search.whole_drafts(request.with_height_weight(height_weight))
   prove every draft in found { draft.is_sound(request.words.size, request) } by {
-    height_weights.stays_sound(draft, other, request)
+    height_weights.stays_sound(draft, height_weight, request)
   }
 
   found

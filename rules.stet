@@ -134,14 +134,14 @@ pub spec fn has_new_lines(lines: [Line], words: [Word]) -> Bool {
 }
 
 // The two texts differ at most in which of their words start a new line.
-pub spec fn are_alike(a: [Word], b: [Word]) -> Bool {
+pub spec fn differ_only_in_new_lines(a: [Word], b: [Word]) -> Bool {
   a.size == b.size and every at, word in a {
     identical(b[at], Word { ..word, starts_line: b[at].starts_line })
   }
 }
 
 // The two differ at most in their height weights.
-pub spec fn are_options_alike(a: Options, b: Options) -> Bool {
+pub spec fn differ_only_in_height_weight(a: Options, b: Options) -> Bool {
   identical(b, Options { ..a, height_weight: b.height_weight })
 }
 

@@ -37,6 +37,7 @@ pub spec fn Targets.are_for(self, words: [Word], frame: Frame, options: Options)
 }
 
 // Ideally the words' scales are in proportion to their weights, and together they cover the frame.
+// But none is below `least_ideal_share` of what it would be with no weights.
 pub fn Targets.new(words: [Word], frame: Frame, options: Options) -> Targets {
   claim result.word_count() == words.size and result.are_for(words, frame, options)
 

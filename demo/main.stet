@@ -58,9 +58,9 @@ fn has_inner_star(word: Str) -> Bool {
   false
 }
 
-fn read_wording(marked: Str) -> Wording {
+fn read_wording(typed: Str) -> Wording {
   var text = Wording {}
-  for group in marked.words() {
+  for group in typed.words() {
     start = text.words.size
     for word in group.split('~') {
       if has_inner_star(word) { fail Unreadable { word } }

@@ -1,5 +1,5 @@
-fn best_lines(marked: Str, height: Positive) -> List<Text> {
-  text = read_wording(marked)
+fn best_lines(typed: Str, height: Positive) -> List<Text> {
+  text = read_wording(typed)
   arrange(text, Frame { width: 400.0, height })[0].lines
     .map(line => text.texts[line.start..line.end].join(" "))
 }
@@ -12,10 +12,10 @@ test "a small word isn't blown up just to fill the frame" {
 }
 
 test "a third star doesn't shrink a word" {
-  marked = each("We want** you", "We want*** you")
-  expect best_lines(marked, 400.0) == ["WE", "WANT", "YOU"]
+  typed = each("We want** you", "We want*** you")
+  expect best_lines(typed, 400.0) == ["WE", "WANT", "YOU"]
 
-  first = arrange(read_wording(marked), Frame { width: 400.0, height: 400.0 })[0]
+  first = arrange(read_wording(typed), Frame { width: 400.0, height: 400.0 })[0]
   expect first.lines[1].scale.to_fixed(2) == "117.79"
 }
 
@@ -66,8 +66,8 @@ test "a word is set unless dropping its stars would join two runs of letters or 
   }
 }
 
-fn picture(marked: Str, height: Positive) -> Text {
-  text = read_wording(marked)
+fn picture(typed: Str, height: Positive) -> Text {
+  text = read_wording(typed)
   frame = Frame { width: 400.0, height }
   draw_posters(text, arrange(text, frame), frame).text()
 }
@@ -119,10 +119,10 @@ test "a poster's gaps widen from 10 up to 40, and it's centered both ways" {
 }
 
 test "a slash at the front of a word starts a new line, and isn't drawn" {
-  marked = "A brief history* of time** /Stephen Hawking"
-  expect best_lines(marked, 120.0) == ["A BRIEF HISTORY OF TIME", "STEPHEN HAWKING"]
+  typed = "A brief history* of time** /Stephen Hawking"
+  expect best_lines(typed, 120.0) == ["A BRIEF HISTORY OF TIME", "STEPHEN HAWKING"]
 
-  text = read_wording(marked)
+  text = read_wording(typed)
   frame = Frame { width: 400.0, height: each(120.0, 200.0) }
   blocks = arrange(text, frame)
   expect blocks.all(block => block.lines.any(line => text.texts[line.start] == "STEPHEN"))
@@ -141,15 +141,15 @@ test "a slash that's anywhere else is refused" {
   expect read_wording("Open {word}") fails Unreadable { word: named } and named == word
 }
 
-fn refusal(marked: Str, height: Positive = 560.0) -> Text {
-  _ = best_lines(marked, height) catch e { return "{e}" }
+fn refusal(typed: Str, height: Positive = 560.0) -> Text {
+  _ = best_lines(typed, height) catch e { return "{e}" }
   panic("the text was set")
 }
 
 test "a slash after a tilde is refused, since it would break the phrase" {
-  (marked, word) =
+  (typed, word) =
     each(("In New~/York", "/York"), ("I love New~/York", "/York"), ("A /B~/C~/D", "/C"))
-  expect refusal(marked) == "\"{word}\" starts a new line, but it's inside a phrase"
+  expect refusal(typed) == "\"{word}\" starts a new line, but it's inside a phrase"
 }
 
 type Fault = new_line | glyph | star | limit

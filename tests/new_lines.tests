@@ -113,8 +113,8 @@ test "new lines only take arrangements away, and leave every number in the other
   Case { words, phrases, frame, options } =
     case_of(text, Settings { ..settings, has_new_lines: true })
   all = Options { ..options, count: Int.max_value(), placement, alignment }
-  unmarked = words.map(word => Word { ..word, starts_line: false })
-  free = headline.arrange(unmarked, frame, all, phrases) catch _ { [] }
+  without = words.map(word => Word { ..word, starts_line: false })
+  free = headline.arrange(without, frame, all, phrases) catch _ { [] }
   found = headline.arrange(words, frame, all, phrases) catch _ { [] }
   left = free.filter(
     block => block.lines.all(

@@ -89,9 +89,9 @@ fn trials(weight: Positive) -> List<Trial> {
     for height in [120.0, 200.0, 400.0, 560.0] {
       plain = ranked(words, height)[0]
       for at in 0..words.size {
-        var marked = copy words
-        marked[at].weight = weight
-        all.push(Trial { at, plain, weighted: ranked(marked, height)[0] })
+        var reweighted = copy words
+        reweighted[at].weight = weight
+        all.push(Trial { at, plain, weighted: ranked(reweighted, height)[0] })
       }
     }
   }
