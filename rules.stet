@@ -4,6 +4,8 @@
 import ./headline { Arrangement, Frame, Line, Options, Phrase, Positive, Word }
 import ./request { Request }
 
+// ---- Words, as they measure at scale 1 ----
+
 pub spec fn has_measurements(
   word: Word,
   width: F64,
@@ -59,6 +61,50 @@ pub spec fn natural_descent(words: [Word], start: Int, end: Int) -> F64 {
   max(natural_descent(words, start, end - 1), words[end - 1].descent)
 }
 
+// ---- Phrases ----
+
+pub spec fn is_past_end(phrase: Phrase, words: [Word]) -> Bool { phrase.end > words.size }
+
+pub spec fn are_phrases_inside(request: Request) -> Bool {
+  every phrase in request.phrases { not is_past_end(phrase, request.words) }
+}
+
+// No phrase has words on both sides of this position.
+pub spec fn is_between_phrases(request: Request, at: Int) -> Bool {
+  every phrase in request.phrases { at <= phrase.start or at >= phrase.end }
+}
+
+// The last place before `end` at which a line can start. The words from there to `end` can't be
+// parted.
+pub spec fn run_start(request: Request, end: Int) -> Int {
+  claim result >= 0 and is_between_phrases(request, result)
+  claim if end > 0 { result < end }
+  claim every at in result + 1..end { not is_between_phrases(request, at) }
+
+  if end <= 1 { return 0 }
+  if is_between_phrases(request, end - 1) { end - 1 } else { run_start(request, end - 1) }
+}
+
+// ---- New lines ----
+
+// In a line that holds words[start..end], no word that has to start a line comes after another.
+pub spec fn skips_no_new_line(words: [Word], start: Int, end: Int) -> Bool {
+  every at, word in words {
+    if start < at < end { not word.starts_line }
+  }
+}
+
+// Each word that has to start a line is the first of one.
+pub spec fn has_new_lines(lines: [Line], words: [Word]) -> Bool {
+  every at, word in words {
+    if word.starts_line {
+      any line in lines { line.start == at }
+    }
+  }
+}
+
+// ---- One line, and its size ----
+
 // The size limit of a line that holds words[start..end]: the least of the block's and its words'.
 pub spec fn line_limit(words: [Word], start: Int, end: Int, options: Options) -> Positive? {
   claim if options.max_scale is some(block) { result is some(limit) and limit <= block }
@@ -79,70 +125,6 @@ pub spec fn line_limit(words: [Word], start: Int, end: Int, options: Options) ->
   } else {
     before
   }
-}
-
-pub spec fn is_limit_too_small(word: Word, options: Options) -> Bool {
-  word.max_scale is some(own) and own < options.min_scale
-}
-
-pub spec fn are_limits_usable(words: [Word], options: Options) -> Bool {
-  every word in words { not is_limit_too_small(word, options) }
-}
-
-pub spec fn is_first_limit_too_small(at: Int, request: Request) -> Bool {
-  Request { words, options, .. } = request
-  0 <= at < words.size
-    and is_limit_too_small(words[at], options)
-    and every i in 0..at { not is_limit_too_small(words[i], options) }
-}
-
-pub spec fn is_past_end(phrase: Phrase, words: [Word]) -> Bool { phrase.end > words.size }
-
-pub spec fn are_phrases_inside(request: Request) -> Bool {
-  every phrase in request.phrases { not is_past_end(phrase, request.words) }
-}
-
-// The word has to start a line, but a phrase keeps it with the word before.
-pub spec fn is_break_in_phrase(request: Request, at: Int) -> Bool {
-  0 <= at < request.words.size
-    and request.words[at].starts_line
-    and not is_between_phrases(request, at)
-}
-
-pub spec fn is_first_break_in_phrase(at: Int, request: Request) -> Bool {
-  is_break_in_phrase(request, at) and every i in 0..at { not is_break_in_phrase(request, i) }
-}
-
-pub spec fn are_new_lines_usable(request: Request) -> Bool {
-  every at in 0..request.words.size { not is_break_in_phrase(request, at) }
-}
-
-// In a line that holds words[start..end], no word that has to start a line comes after another.
-pub spec fn skips_no_new_line(words: [Word], start: Int, end: Int) -> Bool {
-  every at, word in words {
-    if start < at < end { not word.starts_line }
-  }
-}
-
-// Each word that has to start a line is the first of one.
-pub spec fn has_new_lines(lines: [Line], words: [Word]) -> Bool {
-  every at, word in words {
-    if word.starts_line {
-      any line in lines { line.start == at }
-    }
-  }
-}
-
-// The two texts differ at most in which of their words start a new line.
-pub spec fn differ_only_in_new_lines(a: [Word], b: [Word]) -> Bool {
-  a.size == b.size and every at, word in a {
-    identical(b[at], Word { ..word, starts_line: b[at].starts_line })
-  }
-}
-
-// The two differ at most in their height weights.
-pub spec fn differ_only_in_height_weight(a: Options, b: Options) -> Bool {
-  identical(b, Options { ..a, height_weight: b.height_weight })
 }
 
 // No word is set larger than its own limit.
@@ -230,6 +212,23 @@ pub spec fn is_sound_line(line: Line, request: Request) -> Bool {
     and every phrase in phrases { line.end <= phrase.start or line.end >= phrase.end }
 }
 
+// ---- Stacks of lines ----
+
+pub spec fn top_of(lines: [Line]) -> F64 { lines.first()?.top else 0.0 }
+
+pub spec fn bottom_of(lines: [Line]) -> F64 { lines.last()?.bottom else 0.0 }
+
+pub spec fn breaks_of(lines: [Line]) -> [Int] { lines.map(line => Int(line.end)) }
+
+// Where a line that holds words[start..end] would end, under lines that reach down to `above`.
+pub spec fn bottom_under(request: Request, above: F64, start: Int, end: Int) -> F64 {
+  claim if above >= 0.0 and 0 <= start < end <= request.words.size { result >= 0.0 }
+
+  Request { words, frame, options, .. } = request
+  (if start == 0 { 0.0 } else { above + options.gap })
+    + line_height(words, start, end, frame, options)
+}
+
 // The lines hold the first `end` words, once each and in order. They're stacked from `top` down to
 // `bottom`, with `gap` between them.
 pub spec fn is_stack(
@@ -265,6 +264,27 @@ pub spec fn is_unfinished(arrangement: Arrangement, request: Request) -> Bool {
     and every line in arrangement.lines { line.left == 0.0 }
 }
 
+pub spec fn have_different_breaks(arrangements: [Arrangement]) -> Bool {
+  every i in 0..arrangements.size {
+    every j in 0..i {
+      breaks_of(arrangements[i].lines) != breaks_of(arrangements[j].lines)
+    }
+  }
+}
+
+// ---- A finished arrangement ----
+
+// The arrangement is ready to draw. It's inside the frame, and is widened, placed and aligned as
+// was asked.
+pub spec fn is_laid_out(arrangement: Arrangement, request: Request) -> Bool {
+  Request { frame, options, .. } = request
+  lines = arrangement.lines
+  is_in_frame(arrangement, request)
+    and is_widened(arrangement, frame, options)
+    and is_placed(lines.size, top_of(lines), bottom_of(lines), frame, options)
+    and every line in lines { is_aligned(line, frame, options) }
+}
+
 // The arrangement stacks all the words inside the frame, with the gap and height that it reports.
 pub spec fn is_in_frame(arrangement: Arrangement, request: Request) -> Bool {
   Arrangement { lines, gap, height, .. } = arrangement
@@ -273,10 +293,6 @@ pub spec fn is_in_frame(arrangement: Arrangement, request: Request) -> Bool {
     and height == bottom_of(lines) - top_of(lines)
     and height <= request.frame.height
 }
-
-pub spec fn top_of(lines: [Line]) -> F64 { lines.first()?.top else 0.0 }
-
-pub spec fn bottom_of(lines: [Line]) -> F64 { lines.last()?.bottom else 0.0 }
 
 // Rounding adds up from line to line, so the claims on how near a block comes to the frame's bottom
 // are for blocks of up to this many. The code has no such limit.
@@ -314,16 +330,7 @@ pub spec fn is_aligned(line: Line, frame: Frame, options: Options) -> Bool {
     }
 }
 
-// The arrangement is ready to draw. It's inside the frame, and is widened, placed and aligned as
-// was asked.
-pub spec fn is_laid_out(arrangement: Arrangement, request: Request) -> Bool {
-  Request { frame, options, .. } = request
-  lines = arrangement.lines
-  is_in_frame(arrangement, request)
-    and is_widened(arrangement, frame, options)
-    and is_placed(lines.size, top_of(lines), bottom_of(lines), frame, options)
-    and every line in lines { is_aligned(line, frame, options) }
-}
+// ---- The words' ink ----
 
 // Where a word's ink starts and ends, when it's drawn on the line's baseline at the line's scale.
 pub spec fn ink_top(line: Line, word: Word) -> F64 { line.baseline - word.ascent * line.scale }
@@ -367,15 +374,7 @@ pub spec fn is_clear_of(upper: Line, lower: Line, words: [Word], frame: Frame, g
   }
 }
 
-pub spec fn breaks_of(lines: [Line]) -> [Int] { lines.map(line => Int(line.end)) }
-
-pub spec fn have_different_breaks(arrangements: [Arrangement]) -> Bool {
-  every i in 0..arrangements.size {
-    every j in 0..i {
-      breaks_of(arrangements[i].lines) != breaks_of(arrangements[j].lines)
-    }
-  }
-}
+// ---- Whether a text can be set ----
 
 // The lines are a way to set the whole text, if the frame is tall enough.
 pub spec fn is_way(lines: [Line], request: Request) -> Bool {
@@ -393,9 +392,36 @@ pub spec fn has_no_way(request: Request) -> Bool {
   every lines: List<Line> { not is_way(lines, request) }
 }
 
-// No phrase has words on both sides of this position.
-pub spec fn is_between_phrases(request: Request, at: Int) -> Bool {
-  every phrase in request.phrases { at <= phrase.start or at >= phrase.end }
+// ---- Refusals, in the order that they're tried after a phrase past the end ----
+
+pub spec fn is_limit_too_small(word: Word, options: Options) -> Bool {
+  word.max_scale is some(own) and own < options.min_scale
+}
+
+pub spec fn are_limits_usable(words: [Word], options: Options) -> Bool {
+  every word in words { not is_limit_too_small(word, options) }
+}
+
+pub spec fn is_first_limit_too_small(at: Int, request: Request) -> Bool {
+  Request { words, options, .. } = request
+  0 <= at < words.size
+    and is_limit_too_small(words[at], options)
+    and every i in 0..at { not is_limit_too_small(words[i], options) }
+}
+
+// The word has to start a line, but a phrase keeps it with the word before.
+pub spec fn is_break_in_phrase(request: Request, at: Int) -> Bool {
+  0 <= at < request.words.size
+    and request.words[at].starts_line
+    and not is_between_phrases(request, at)
+}
+
+pub spec fn are_new_lines_usable(request: Request) -> Bool {
+  every at in 0..request.words.size { not is_break_in_phrase(request, at) }
+}
+
+pub spec fn is_first_break_in_phrase(at: Int, request: Request) -> Bool {
+  is_break_in_phrase(request, at) and every i in 0..at { not is_break_in_phrase(request, i) }
 }
 
 // A line that held just words[start..end] wouldn't be below min_scale.
@@ -411,17 +437,6 @@ pub spec fn is_large_enough(request: Request, start: Int, end: Int) -> Bool {
 // At min_scale, words[start..end] are wider than the frame.
 pub spec fn sticks_out(request: Request, start: Int, end: Int) -> Bool {
   natural_width(request.words, start, end) * request.options.min_scale > request.frame.width
-}
-
-// The last place before `end` at which a line can start. The words from there to `end` can't be
-// parted.
-pub spec fn run_start(request: Request, end: Int) -> Int {
-  claim result >= 0 and is_between_phrases(request, result)
-  claim if end > 0 { result < end }
-  claim every at in result + 1..end { not is_between_phrases(request, at) }
-
-  if end <= 1 { return 0 }
-  if is_between_phrases(request, end - 1) { end - 1 } else { run_start(request, end - 1) }
 }
 
 // Each word or phrase that ends by `last` is large enough on a line of its own.
@@ -440,19 +455,24 @@ pub spec fn is_first_too_wide(run: Phrase, request: Request) -> Bool {
     and do_runs_fit(request, run.end - 1)
 }
 
-// Where a line that holds words[start..end] would end, under lines that reach down to `above`.
-pub spec fn bottom_under(request: Request, above: F64, start: Int, end: Int) -> F64 {
-  claim if above >= 0.0 and 0 <= start < end <= request.words.size { result >= 0.0 }
-
-  Request { words, frame, options, .. } = request
-  (if start == 0 { 0.0 } else { above + options.gap })
-    + line_height(words, start, end, frame, options)
-}
-
 // Some way to set the text is just this tall, and none is shorter.
 pub spec fn is_least_height(height: F64, request: Request) -> Bool {
   (any lines: List<Line> { is_way(lines, request) and bottom_of(lines) == height })
     and every lines: List<Line> {
       if is_way(lines, request) { height <= bottom_of(lines) }
     }
+}
+
+// ---- Comparing two requests ----
+
+// The two texts differ at most in which of their words start a new line.
+pub spec fn differ_only_in_new_lines(a: [Word], b: [Word]) -> Bool {
+  a.size == b.size and every at, word in a {
+    identical(b[at], Word { ..word, starts_line: b[at].starts_line })
+  }
+}
+
+// The two differ at most in their height weights.
+pub spec fn differ_only_in_height_weight(a: Options, b: Options) -> Bool {
+  identical(b, Options { ..a, height_weight: b.height_weight })
 }
