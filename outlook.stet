@@ -11,6 +11,7 @@
 
 import ./request { Request }
 import ./scoring { Targets }
+import ./strips { Strip }
 
 const bands = 2048
 
@@ -32,72 +33,87 @@ pub fn Outlook.new(request: Request, targets: Targets) -> Outlook {
   proved require targets.word_count() == request.words.size
   claim result.word_count() == request.words.size
 
-  Request { words, frame, options, .. } = request
-  slack = scoring.slack_per_gap(options) / frame.height
-  var least_costs = List.filled(words.size, List.filled(bands + 1, F64.infinity()))
-  least_costs.push(List.filled(bands + 1, 0.0))
-
-  // Only a draft that has a line is ever estimated, so each line here has a gap above it.
-  for start in reverse 1..words.size {
-    invariant least_costs.size == words.size + 1
-      and every row in least_costs { row.size == bands + 1 }
-
-    if not request.may_break(start) { continue }
-    var best = List.filled(bands + 1, F64.infinity())
-    for end in start + 1..=request.latest_end(start) {
-      strip = request.strip(start, end) else break
-      share = (options.gap + strip.height) / frame.height
-      used = (share * F64(bands)).floor().to_int(0, bands) else continue
-      cost = targets.line_cost(strip, frame) - options.height_weight * (share + slack)
-      rest = least_costs[end]
-      for room in used..bands + 1 { best[room] = min(best[room], cost + rest[room - used]) }
-    }
-
-    least_costs[start] = best
-  }
-
+  // How much of the frame's height one gap can gain by widening.
+  gain_per_gap = scoring.slack_per_gap(request.options) / request.frame.height
   Outlook {
-    least_costs,
-    widened_costs: if slack > 0.0 { widened_costs(request, targets) } else { [] },
+    least_costs: least_costs(request, targets, gain_per_gap),
+    widened_costs: if gain_per_gap > 0.0 { widened_costs(request, targets) } else { [] },
   }
 }
 
-// Here lines are rounded up and what's short is rounded down, so that this errs low too.
+// A line takes up room at the ordinary gap, rounded down, and is left out where there's too little.
+fn least_costs(request: Request, targets: Targets, gain_per_gap: F64) -> List<List<F64>> {
+  proved require targets.word_count() == request.words.size
+  claim is_table(result, request)
+
+  Request { frame, options, .. } = request
+  cost_table(request, List.filled(bands + 1, 0.0), (edit best, strip, rest) => {
+    share = (options.gap + strip.height) / frame.height
+    used = (share * F64(bands)).floor().to_int(0, bands) else return
+    cost = targets.line_cost(strip, frame) - options.height_weight * (share + gain_per_gap)
+    for room in used..bands + 1 { best[room] = min(best[room], cost + rest[room - used]) }
+  })
+}
+
+// A line reaches down at the widest gap, and is never left out. Here lines are rounded up and
+// what's short is rounded down, so that this errs low too.
 fn widened_costs(request: Request, targets: Targets) -> List<List<F64>> {
   proved require targets.word_count() == request.words.size
-  claim every row in result { row.size == bands + 1 }
+  claim is_table(result, request)
 
-  Request { words, frame, options, .. } = request
+  Request { frame, options, .. } = request
   widest = options.max_gap else options.gap
-  var costs = List.filled(words.size, List.filled(bands + 1, F64.infinity()))
-  costs.push(List.filled_by(bands + 1, short => options.height_weight * F64(short) / F64(bands)))
-  for start in reverse 1..words.size {
-    invariant costs.size == words.size + 1 and every row in costs { row.size == bands + 1 }
+  unused = List.filled_by(bands + 1, short => options.height_weight * F64(short) / F64(bands))
+  cost_table(request, unused, (edit best, strip, rest) => {
+    reach = whole_bands(((widest + strip.height) / frame.height * F64(bands)).ceil())
+    cost = targets.line_cost(strip, frame)
+    for short in 0..bands + 1 {
+      best[short] = min(best[short], cost + rest[max(short - reach, 0)])
+    }
+  })
+}
+
+// Works back from the text's end, whose row is given, to make a row for each word. `try_line` gets
+// that row, a line that can start at the word, and the row of the word after that line. It lowers
+// the costs that the line improves on.
+fn cost_table(
+  request: Request,
+  take last_row: List<F64>,
+  try_line: fn(edit [F64], Strip, [F64]),
+) -> List<List<F64>> {
+  proved require last_row.size == bands + 1
+
+  var rows = List.filled(request.words.size, List.filled(bands + 1, F64.infinity()))
+  rows.push(last_row)
+
+  // Only a draft that has a line is ever estimated, so each line here has a gap above it.
+  for start in reverse 1..request.words.size {
+    invariant is_table(rows, request)
 
     if not request.may_break(start) { continue }
     var best = List.filled(bands + 1, F64.infinity())
     for end in start + 1..=request.latest_end(start) {
       strip = request.strip(start, end) else break
-      reach = whole_bands(((widest + strip.height) / frame.height * F64(bands)).ceil())
-      cost = targets.line_cost(strip, frame)
-      rest = costs[end]
-      for short in 0..bands + 1 {
-        best[short] = min(best[short], cost + rest[max(short - reach, 0)])
-      }
+      try_line(edit best, strip, rows[end])
     }
 
-    costs[start] = best
+    rows[start] = best
   }
 
-  costs
+  rows
+}
+
+spec fn is_table(rows: [List<F64>], request: Request) -> Bool {
+  rows.size == request.words.size + 1 and every row in rows { row.size == bands + 1 }
 }
 
 // Widening stops at the frame's height. So a line can't cover more than all the bands, and a draft
 // can't be short by less than none.
 fn whole_bands(count: F64) -> Int { count.to_int_clamped(0, bands) }
 
-// Returns the least that a draft of this height and slack, which holds the words before `start`,
-// can still add to its score. That's infinite if the other words can't fit under it.
+// Returns the least that a draft which holds the words before `start` can still add to its score.
+// That's infinite if the other words can't fit under it. `height` is the draft's at the ordinary
+// gap, and `slack` is the length that widening all its gaps could add, as in a Draft.
 pub fn Outlook.least_cost(self, request: Request, start: Size, height: F64, slack: F64) -> F64 {
   proved require start <= @word_count() and height >= 0.0
 
