@@ -114,6 +114,7 @@ fn build(
   var built = List<Draft>()
   listed = choices.keys()
   for at, choice in listed {
+    // Adding a line keeps the rules, so they hold of the finished arrangements too.
     invariant are_sound(built, drafts_by_end.size, request) and built.size == at
     invariant every i in 0..at {
       listed[i].start < drafts_by_end.size

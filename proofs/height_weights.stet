@@ -14,6 +14,7 @@ pub proof fn stays_sound(draft: Draft, height_weight: Distance, request: Request
 
   claim draft.is_sound(request.words.size, request)
 
+  // Its height, slack and cost are the same at both weights, and so is each of its lines.
   line_inputs.same_sums(draft.breaks(), rerun, request)
   prove every line in draft.all_lines() { rules.is_sound_line(line, request) } by {
     prove rules.is_sound_line(line, rerun)

@@ -2,7 +2,6 @@
 
 import ./ink
 import ./new_lines
-import ./widths
 import ../headline { Arrangement }
 import ../request { Request }
 import ../rules
@@ -17,9 +16,7 @@ pub proof fn keep_each_word(arrangements: [Arrangement], request: Request) {
     ink.stays_in_place(each, request)
   }
 
-  claim every each in arrangements { rules.keeps_own_limits(each.lines, request.words) } by {
-    widths.words_keep_their_limits(each.lines, request)
-  }
+  claim every each in arrangements { rules.keeps_own_limits(each.lines, request.words) }
 
   claim every each in arrangements { rules.has_new_lines(each.lines, request.words) } by {
     new_lines.all_are_there(each, request)

@@ -91,8 +91,3 @@ proof fn no_line_holds(word: Int, lines: [Line], at: Int, request: Request) {
 
   if at > 0 { no_line_holds(word, lines, at - 1, request) }
 }
-
-pub proof fn words_keep_their_limits(lines: [Line], request: Request) {
-  require every line in lines { rules.is_sound_line(line, request) }
-  claim rules.keeps_own_limits(lines, request.words)
-}
