@@ -27,74 +27,55 @@ pub type Outlook {
   claim every row in @least_costs { row.size == bands + 1 }
   claim every row in @widened_costs { row.size == bands + 1 }
 
+// Names one of those two tables.
+type TableKind = least | widened
+
 pub spec fn Outlook.word_count(self) -> Int { @least_costs.size - 1 }
 
 pub fn Outlook.new(request: Request, targets: Targets) -> Outlook {
   proved require targets.word_count() == request.words.size
   claim result.word_count() == request.words.size
 
-  // How much of the frame's height one gap can gain by widening.
-  gain_per_gap = scoring.slack_per_gap(request.options) / request.frame.height
   Outlook {
-    least_costs: least_costs(request, targets, gain_per_gap),
-    widened_costs: if gain_per_gap > 0.0 { widened_costs(request, targets) } else { [] },
+    least_costs: cost_table(:least, request, targets),
+    widened_costs: if gain_per_gap(request) > 0.0 {
+      cost_table(:widened, request, targets)
+    } else {
+      []
+    },
   }
 }
 
-// A line takes up room at the ordinary gap, rounded down, and is left out where there's too little.
-fn least_costs(request: Request, targets: Targets, gain_per_gap: F64) -> List<List<F64>> {
-  proved require targets.word_count() == request.words.size
-  claim is_table(result, request)
-
-  Request { frame, options, .. } = request
-  cost_table(request, List.filled(bands + 1, 0.0), (edit best, strip, rest) => {
-    share = (options.gap + strip.height) / frame.height
-    used = (share * F64(bands)).floor().to_int(0, bands) else return
-    cost = targets.line_cost(strip, frame) - options.height_weight * (share + gain_per_gap)
-    for room in used..bands + 1 { best[room] = min(best[room], cost + rest[room - used]) }
-  })
+// Returns the share of the frame's height that one gap can gain by widening.
+fn gain_per_gap(request: Request) -> F64 {
+  scoring.slack_per_gap(request.options) / request.frame.height
 }
 
-// A line reaches down at the widest gap, and is never left out. Here lines are rounded up and
-// what's short is rounded down, so that this errs low too.
-fn widened_costs(request: Request, targets: Targets) -> List<List<F64>> {
+// Works back from the text's end. Each word's row is the best of all the lines that can start at
+// that word, each followed by the row of the word after it.
+fn cost_table(kind: TableKind, request: Request, targets: Targets) -> List<List<F64>> {
   proved require targets.word_count() == request.words.size
-  claim is_table(result, request)
+  claim result.size == request.words.size + 1 and every row in result { row.size == bands + 1 }
 
-  Request { frame, options, .. } = request
-  widest = options.max_gap else options.gap
-  unused = List.filled_by(bands + 1, short => options.height_weight * F64(short) / F64(bands))
-  cost_table(request, unused, (edit best, strip, rest) => {
-    reach = whole_bands(((widest + strip.height) / frame.height * F64(bands)).ceil())
-    cost = targets.line_cost(strip, frame)
-    for short in 0..bands + 1 {
-      best[short] = min(best[short], cost + rest[max(short - reach, 0)])
-    }
+  Request { words, options, .. } = request
+  var rows = List.filled(words.size, List.filled(bands + 1, F64.infinity()))
+  rows.push(match kind {
+    :least => List.filled(bands + 1, 0.0)
+    :widened => List.filled_by(bands + 1, short => options.height_weight * F64(short) / F64(bands))
   })
-}
-
-// Works back from the text's end, whose row is given, to make a row for each word. `try_line` gets
-// that row, a line that can start at the word, and the row of the word after that line. It lowers
-// the costs that the line improves on.
-fn cost_table(
-  request: Request,
-  take last_row: List<F64>,
-  try_line: fn(edit [F64], Strip, [F64]),
-) -> List<List<F64>> {
-  proved require last_row.size == bands + 1
-
-  var rows = List.filled(request.words.size, List.filled(bands + 1, F64.infinity()))
-  rows.push(last_row)
 
   // Only a draft that has a line is ever estimated, so each line here has a gap above it.
-  for start in reverse 1..request.words.size {
-    invariant is_table(rows, request)
+  for start in reverse 1..words.size {
+    invariant rows.size == words.size + 1 and every row in rows { row.size == bands + 1 }
 
     if not request.may_break(start) { continue }
     var best = List.filled(bands + 1, F64.infinity())
     for end in start + 1..=request.latest_end(start) {
       strip = request.strip(start, end) else break
-      try_line(edit best, strip, rows[end])
+      match kind {
+        :least => try_at_ordinary_gap(edit best, strip, rows[end], request, targets)
+        :widened => try_at_widest_gap(edit best, strip, rows[end], request, targets)
+      }
     }
 
     rows[start] = best
@@ -103,8 +84,45 @@ fn cost_table(
   rows
 }
 
-spec fn is_table(rows: [List<F64>], request: Request) -> Bool {
-  rows.size == request.words.size + 1 and every row in rows { row.size == bands + 1 }
+// Lowers a row of `least_costs` wherever there's room for the line, and it does better.
+fn try_at_ordinary_gap(
+  edit best: [F64],
+  strip: Strip,
+  rest: [F64],
+  request: Request,
+  targets: Targets,
+) {
+  proved require best.size == rest.size == bands + 1
+  proved require strip.start <= strip.end <= targets.word_count()
+    and strip.is_in_range(request.frame)
+
+  Request { frame, options, .. } = request
+  share = (options.gap + strip.height) / frame.height
+  used = (share * F64(bands)).floor().to_int(0, bands) else return
+  cost = targets.line_cost(strip, frame) - options.height_weight * (share + gain_per_gap(request))
+  for room in used..bands + 1 { best[room] = min(best[room], cost + rest[room - used]) }
+}
+
+// Lowers a row of `widened_costs` wherever the line does better, whether or not it fits. Here lines
+// are rounded up and what's short is rounded down, so that this errs low too.
+fn try_at_widest_gap(
+  edit best: [F64],
+  strip: Strip,
+  rest: [F64],
+  request: Request,
+  targets: Targets,
+) {
+  proved require best.size == rest.size == bands + 1
+  proved require strip.start <= strip.end <= targets.word_count()
+    and strip.is_in_range(request.frame)
+
+  Request { frame, options, .. } = request
+  widest = options.max_gap else options.gap
+  reach = whole_bands(((widest + strip.height) / frame.height * F64(bands)).ceil())
+  cost = targets.line_cost(strip, frame)
+  for short in 0..bands + 1 {
+    best[short] = min(best[short], cost + rest[max(short - reach, 0)])
+  }
 }
 
 // Widening stops at the frame's height. So a line can't cover more than all the bands, and a draft
